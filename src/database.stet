@@ -1,0 +1,23 @@
+// The tables, and how accounts are kept in them.
+import server/db
+import server/idempotency_sql
+import server/members
+import server/members_sql
+import server/session_sql
+
+pub const accounts: members_sql.Accounts = members_sql.Accounts {
+  options: members.Options { names: :emails },
+}
+
+pub type Migrations {}
+
+// At startup the server runs any of these that it hasn't run before. To change a table, add a step
+// at the end, and never edit one that has run.
+pub Migrations is db.Schema {
+  steps = [
+    db.app_id("f471af7abdc34ed3"),
+    members_sql.create_table,
+    session_sql.create_table,
+    idempotency_sql.create_table,
+  ]
+}

@@ -1,0 +1,57 @@
+// A service for a town's sewer survey. NOTES.md lists the rules that must always hold, and
+// README.md has the settings and the routes.
+
+import cores
+import settings
+import system
+import server/config
+import server/db { Db }
+import server/http
+import server/members
+import server/members_sql
+import server/session { Sessions }
+import server/session_sql
+import ./access { Role }
+import ./database { accounts }
+import ./sign_in
+
+fn add_routes(edit router: http.Router<Text>) {
+  sign_in.add_routes(edit router)
+  router.health("/healthz", () => true)
+}
+
+fn main() {
+  system.private_file_modes()
+  host = settings.host("HOST") else "127.0.0.1"
+  port = settings.port("PORT") else 8080
+  http_config = http.Config { max_body: 65_536, staff_role: Role.supervisor.rank }
+
+  // Check the settings first, since a migration can't be undone.
+  http_config.validate(host)
+
+  // Transactions behave as if they ran one at a time, so what a handler has read is still true when
+  // it commits.
+  var opened = db.open_from_settings(db.all_serializable())
+  opened.migrate<database.Migrations>()
+  with Db = opened {
+    members.add_admin_from_env(
+      "SUPERVISOR_EMAIL",
+      "SUPERVISOR_PASSWORD",
+      accounts,
+      access.first_supervisor_rank,
+    )
+  }
+
+  cores.each(config.core_count(port), _ => {
+    with Db = opened, Sessions = session_sql.in_db() {
+      http.serve(
+        host,
+        port,
+        http_config,
+        request => members_sql.identify_caller(request, accounts),
+        http.json_errors,
+        add_routes,
+      )
+    }
+  })
+}

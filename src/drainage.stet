@@ -100,6 +100,10 @@ fn Network.catchment_of(self, manhole: Size) -> List<Bool> {
   is_upstream
 }
 
+// Gives each manhole that's on a loop a number, which it shares with the others that water can
+// reach from it and come back from. So loops that touch count as one.
+pub fn Network.loop_numbers(self) -> List<Int?> { @inflows.cycles() }
+
 // ## Lemmas
 
 proof fn some_steps_suffice(links: [Link], from: Int, to: Int, steps: Steps) {

@@ -24,3 +24,31 @@ test "a manhole on a loop has no total, and one below it counts the loop once" {
 test "a pipe has to join manholes that exist" {
   expect Network.of([1, 10], [Link { from: 0, to: 2 }]) is none
 }
+
+type Few = Int where 0 <= it < 6
+
+// Whether one or more pipes lead from each manhole to each other, by Warshall's algorithm.
+fn routes(pipes: [(Few, Few)]) -> [[Bool; 6]; 6] {
+  var leads = [[false; 6]; 6]
+  for (from, to) in pipes { leads[from][to] = true }
+  for via in 0..6 {
+    for from in 0..6 {
+      for to in 0..6 {
+        if leads[from][via] and leads[via][to] { leads[from][to] = true }
+      }
+    }
+  }
+
+  leads
+}
+
+test "two manholes share a loop exactly when each drains to the other" (pipes: List<(Few, Few)>) {
+  drainage = network(List.filled(6, 1), pipes.map(((from, to)) => (Int(from), Int(to))))
+  (numbers, leads) = (drainage.loop_numbers(), routes(pipes))
+  for a in 0..6 {
+    expect (numbers[a] is not none) == (drainage.accumulated_area(a) is none)
+    for b in 0..6 {
+      expect (numbers[a] is not none and numbers[a] == numbers[b]) == (leads[a][b] and leads[b][a])
+    }
+  }
+}

@@ -12,4 +12,4 @@
 3. A manhole's accumulated area is its own plus that of every manhole upstream of it, each counted once even where branches rejoin.
 4. A loop is reported, and no area is accumulated around it.
 5. The repair spreadsheet has every flagged pipe and no other, by the latest measurements.
-6. Only people whom a supervisor has invited get in, and only with a password that they chose by a code mailed to them.
+6. Apart from the first supervisor, only people whom a supervisor has invited get in, and only with a password that they chose by a code mailed to them.

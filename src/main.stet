@@ -12,11 +12,18 @@ import server/members_sql
 import server/session { Sessions }
 import server/session_sql
 import ./access { Role }
+import ./code_mail
 import ./database { accounts }
+import ./people
 import ./sign_in
 
 fn add_routes(edit router: http.Router<Text>) {
+  // Whatever is added has a name that's unique, so a request that's sent again can't add it twice.
+  router.ignore_idempotency_keys()
+
   sign_in.add_routes(edit router)
+  people.add_routes(edit router)
+  router.background(code_mail.send_queued)
   router.health("/healthz", () => true)
 }
 
@@ -28,6 +35,7 @@ fn main() {
 
   // Check the settings first, since a migration can't be undone.
   http_config.validate(host)
+  code_mail.check_settings()
 
   // Transactions behave as if they ran one at a time, so what a handler has read is still true when
   // it commits.

@@ -5,7 +5,12 @@ import server/scenarios
 import server/test_db
 
 pub fn with_server(scene: fn()) {
-  settings: [Str] = ["SUPERVISOR_EMAIL=sue@example.com", "SUPERVISOR_PASSWORD=sue's password"]
+  settings: [Str] = [
+    "SUPERVISOR_EMAIL=sue@example.com",
+    "SUPERVISOR_PASSWORD=sue's password",
+    "SMTP={scenarios.mail_relay_address("smtp")}",
+    "MAIL_FROM=survey@example.com",
+  ]
 
   // The test database accepts any client, so its password is empty.
   with Keys, KeyChecks = FakeKeys.with_keys([("DATABASE_URL", "".bytes)]) {

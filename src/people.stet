@@ -1,15 +1,21 @@
-// The department's people, whom supervisors invite.
+// The department's people, whom supervisors invite and manage.
+import error
 import json { Json }
 import server/db { Tx }
 import server/http { Created, Staff }
 import server/members { Member }
+import server/members_sql
 import server/password_reset
 import server/verbs { Verbs }
 import ./access { Role }
 import ./database { accounts }
 
 // The library's `Staff` are the supervisors.
-pub fn add_routes(edit router: http.Router<Text>) { router.change("POST /people", invite) }
+pub fn add_routes(edit router: http.Router<Text>) {
+  router.read("GET /people", list_people)
+  router.change("POST /people", invite)
+  router.change("PATCH /people/:id", change_access)
+}
 
 pub type Status = invited | active | disabled
 pub data Person is Json { id: Text, email: Text, role: Role, status: Status }
@@ -26,6 +32,12 @@ pub fn person(member: Member) -> Person {
   Person { id: member.id, email: member.name, role: access.role_of(member.role), status }
 }
 
+data People is Json { items: List<Person> }
+
+fn list_people(_: Staff<Text>) -> People {
+  People { items: members_sql.list().items.map(member => person(member)) }
+}
+
 data Invitation is Json { email: Text, role: Role }
 
 // Inviting someone again, before they've chosen a password, mails them a new code.
@@ -33,4 +45,23 @@ fn invite(supervisor: Staff<Text>, edit tx: Tx, sent: Invitation) -> Created<Per
   member = password_reset.invite(edit tx, sent.email, members.as_staff(supervisor), accounts)
   members.set_role(edit tx, member.id, sent.role.rank, members.as_staff(supervisor), accounts)
   Created(person(Member { ..member, role: sent.role.rank }))
+}
+
+data AccessChange { role: Role?, is_disabled: Bool? }
+AccessChange is Json { null_is_none = false }
+
+// Disabling someone signs them out and keeps them out. What they recorded stays.
+fn change_access(supervisor: Staff<Text>, edit tx: Tx, id: Str, change: AccessChange) {
+  error.check(
+    change.role is not none or change.is_disabled is not none,
+    "Send role or is_disabled.",
+  )
+  permission = members.as_staff(supervisor)
+  if change.is_disabled == true { members.disable(edit tx, id, permission, accounts) }
+  if change.is_disabled == false { members.enable(edit tx, id, permission, accounts) }
+
+  // This comes last, since a promotion may put them out of the caller's reach.
+  if change.role is some(role) {
+    members.set_role(edit tx, id, role.rank, permission, accounts)
+  }
 }

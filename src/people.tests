@@ -53,3 +53,33 @@ test "an invitation is mailed after the relay's outage and a restart" {
     expect choose_password(mailed_code("ann", since), "ann's password").status() == 204
   })
 }
+
+fn path_of(name: Str) -> Text {
+  "/people/{try_login(name, "{name}'s password").text_at("id")}"
+}
+
+test "someone who's disabled is signed out and kept out, until they're enabled" {
+  with_server(() => {
+    (sue, ann) = (signed_in("sue"), joined("ann", :surveyor))
+    path = path_of("ann")
+    expect sue.patch(path, `{"is_disabled":true}`).status() == 204
+    expect ann.post("/logout", "").status() == 401
+    expect try_login("ann", "ann's password").status() == 403
+    expect sue.get("/people").text_at("items.1.status") == "disabled"
+
+    expect sue.patch(path, `{"is_disabled":false,"role":"engineer"}`).status() == 204
+    expect try_login("ann", "ann's password").text_at("role") == "engineer"
+    expect sue.patch("/people/nobody", `{"is_disabled":true}`).status() == 404
+  })
+}
+
+test "the first supervisor can demote the others, and nobody can shut her out" {
+  with_server(() => {
+    (sue, sam) = (signed_in("sue"), joined("sam", :supervisor))
+    expect sam.patch(path_of("sue"), `{"is_disabled":true}`).status() == 403
+    expect sue.patch(path_of("sue"), `{"role":"surveyor"}`).status() == 403
+    expect sue.patch(path_of("sam"), `{"role":"surveyor"}`).status() == 204
+    expect sam.get("/people").status() == 403
+    expect sam.patch(path_of("sam"), `{"role":"supervisor"}`).status() == 403
+  })
+}

@@ -1,5 +1,12 @@
 // Who is calling, and which rows they may reach.
+import error
 import json { Json }
+import sql
+import server/http { SignedIn }
+import server/tables
+import server/verbs
+
+// ## Callers
 
 // An account keeps its role as a rank, so a rank can never change its meaning.
 pub table Role | rank: Int {
@@ -20,3 +27,27 @@ pub fn role_of(rank: Int) -> Role {
 
 expect Role.all.all(role => role_of(role.rank) == role)
 expect role_of(first_supervisor_rank) == :supervisor
+
+// Someone who may change the survey: a surveyor or a supervisor.
+pub check Recorder {}
+
+pub Recorder is verbs.Caller<Text> {
+  checks = ["not an engineer"]
+  fn admit(take by: SignedIn<Text>, _given: (), edit _tx: verbs.NoDatabase) -> Recorder {
+    if role_of(by.role) is not :surveyor | :supervisor { fail error.forbidden() }
+    Recorder {}
+  }
+}
+
+// ## Tables
+// The whole department works on one survey, so everyone who's signed in may read it.
+
+pub type Manholes {}
+
+Manholes is tables.Shared {
+  name = "manhole"
+  fixed = ["code"]
+}
+
+pub fn manholes() -> sql.Rows<Manholes> { Manholes.rows().read_only() }
+pub fn manholes_for(_: Recorder) -> sql.Writable<Manholes, sql.Everyone> { Manholes.rows() }

@@ -22,5 +22,16 @@ pub Migrations is db.Schema {
     idempotency_sql.create_table,
     jobs_sql.create_calls_table,
     members_sql.create_reset_table,
+    db.step(
+      "create_manhole",
+      """
+        create table manhole (
+          code text collate "C" primary key,
+          rim_mm bigint not null,
+          invert_mm bigint not null,
+          area_m2 bigint not null check (area_m2 >= 0),
+          constraint invert_not_above_rim check (invert_mm <= rim_mm))
+        """,
+    ),
   ]
 }

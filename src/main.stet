@@ -14,6 +14,7 @@ import server/session_sql
 import ./access { Role }
 import ./code_mail
 import ./database { accounts }
+import ./manholes
 import ./people
 import ./sign_in
 
@@ -23,6 +24,7 @@ fn add_routes(edit router: http.Router<Text>) {
 
   sign_in.add_routes(edit router)
   people.add_routes(edit router)
+  manholes.add_routes(edit router)
   router.background(code_mail.send_queued)
   router.health("/healthz", () => true)
 }

@@ -1,0 +1,58 @@
+// Recording manholes, and reading them back.
+import error
+import json { Json }
+import sql { Row }
+import server/db { Page, Tx }
+import server/http { Created, Patch, SignedIn }
+import server/owned
+import server/verbs { Verbs }
+import ./access { Recorder }
+import ./drainage { Area }
+import ./fields { Code }
+import ./grade { Elevation }
+
+pub fn add_routes(edit router: http.Router<Text>) {
+  router.read("GET /manholes", list_manholes)
+  router.read("GET /manholes/:code", show_manhole)
+  router.change("POST /manholes", add_manhole)
+  router.change("PATCH /manholes/:code", correct_manhole)
+  router.change("DELETE /manholes/:code", remove_manhole)
+}
+
+data Manhole is Json { code: Code, rim_mm: Elevation, invert_mm: Elevation, area_m2: Area }
+Manhole is Row { keyed_by = ["code"] }
+
+fn Manhole.check_levels(self) {
+  error.check(@invert_mm <= @rim_mm, "An invert can't be above its rim.", code: "invert_above_rim")
+}
+
+fn list_manholes(_: SignedIn<Text>, paging: owned.Wanted<500>) -> Page<Manhole> {
+  db.page<Manhole>(access.manholes(), "code", paging.page())
+}
+
+fn show_manhole(_: SignedIn<Text>, code: Code) -> Manhole {
+  error.found(db.find<Manhole>(access.manholes(), code))
+}
+
+fn add_manhole(recorder: Recorder, edit tx: Tx, new: Manhole) -> Created<Manhole> {
+  new.check_levels()
+  if tx.find<Manhole>(access.manholes(), new.code) is not none {
+    fail error.conflict("A manhole has that code already.", code: "code_taken")
+  }
+
+  tx.insert(access.manholes_for(recorder), new)
+  Created(new)
+}
+
+fn correct_manhole(recorder: Recorder, edit tx: Tx, code: Code, patch: Patch<Manhole>) -> Manhole {
+  recorded = error.found(tx.find<Manhole>(access.manholes(), code))
+  corrected = patch.applied_to(recorded)
+  error.check(corrected.code == code, "A manhole's code can't be changed.", code: "code_is_fixed")
+  corrected.check_levels()
+  tx.save(access.manholes_for(recorder), recorded, corrected)
+  corrected
+}
+
+fn remove_manhole(recorder: Recorder, edit tx: Tx, code: Code) {
+  tx.must_change("delete from {access.manholes_for(recorder)} where code = {code}")
+}

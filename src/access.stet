@@ -2,7 +2,7 @@
 import error
 import json { Json }
 import sql
-import server/http { SignedIn }
+import server/http { SignedIn, Staff }
 import server/tables
 import server/verbs
 
@@ -51,3 +51,12 @@ Manholes is tables.Shared {
 
 pub fn manholes() -> sql.Rows<Manholes> { Manholes.rows().read_only() }
 pub fn manholes_for(_: Recorder) -> sql.Writable<Manholes, sql.Everyone> { Manholes.rows() }
+
+pub type MinimumGrade {}
+MinimumGrade is tables.Shared { name = "minimum_grade" }
+
+pub fn minimum_grade() -> sql.Rows<MinimumGrade> { MinimumGrade.rows().read_only() }
+
+pub fn minimum_grade_for(_: Staff<Text>) -> sql.Writable<MinimumGrade, sql.Everyone> {
+  MinimumGrade.rows()
+}

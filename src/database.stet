@@ -33,5 +33,14 @@ pub Migrations is db.Schema {
           constraint invert_not_above_rim check (invert_mm <= rim_mm))
         """,
     ),
+    db.step(
+      "create_minimum_grade",
+      """
+        create table minimum_grade (
+          is_only_row boolean primary key default true check (is_only_row),
+          permille numeric(8, 4) not null check (permille between 0 and 1000));
+        insert into minimum_grade (permille) values (5)
+        """,
+    ),
   ]
 }

@@ -15,6 +15,7 @@ import ./access { Role }
 import ./code_mail
 import ./database { accounts }
 import ./manholes
+import ./minimum_grade
 import ./people
 import ./sign_in
 
@@ -25,6 +26,7 @@ fn add_routes(edit router: http.Router<Text>) {
   sign_in.add_routes(edit router)
   people.add_routes(edit router)
   manholes.add_routes(edit router)
+  minimum_grade.add_routes(edit router)
   router.background(code_mail.send_queued)
   router.health("/healthz", () => true)
 }

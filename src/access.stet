@@ -60,3 +60,13 @@ pub fn minimum_grade() -> sql.Rows<MinimumGrade> { MinimumGrade.rows().read_only
 pub fn minimum_grade_for(_: Staff<Text>) -> sql.Writable<MinimumGrade, sql.Everyone> {
   MinimumGrade.rows()
 }
+
+pub type Pipes {}
+
+Pipes is tables.Shared {
+  name = "pipe"
+  fixed = ["code"]
+}
+
+pub fn pipes() -> sql.Rows<Pipes> { Pipes.rows().read_only() }
+pub fn pipes_for(_: Recorder) -> sql.Writable<Pipes, sql.Everyone> { Pipes.rows() }

@@ -42,5 +42,23 @@ pub Migrations is db.Schema {
         insert into minimum_grade (permille) values (5)
         """,
     ),
+    db.step(
+      "create_pipe",
+      """
+        create table pipe (
+          code text collate "C" primary key,
+          upstream text collate "C" not null references manhole,
+          downstream text collate "C" not null references manhole,
+          length_mm bigint not null check (length_mm > 0),
+          diameter_mm bigint check (diameter_mm > 0),
+          material text,
+          material_key text,
+          street text,
+          street_key text,
+          constraint joins_two_manholes check (upstream <> downstream));
+        create index pipe_by_upstream on pipe (upstream);
+        create index pipe_by_downstream on pipe (downstream)
+        """,
+    ),
   ]
 }

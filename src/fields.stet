@@ -16,3 +16,15 @@ fn is_code(text: Str) -> Bool {
 
 expect ["MH-101", "7", "A.1_2"].all(text => is_code(text))
 expect not ["", "mh-101", "MH 101", "A/B", "..", "-A1"].any(text => is_code(text))
+
+// A street, a material, or the name of a search.
+pub type Name = Text where is_name(it), "must be 1 to 100 characters on one line"
+
+fn is_name(text: Str) -> Bool {
+  not text.is_blank()
+    and text.char_count() <= 100
+    and text.bytes.all(byte => byte >= ' ' and byte != 127)
+}
+
+expect is_name("Rue de l'Église")
+expect not ["", " ", "a\nb", "a\u{0}"].any(text => is_name(text))

@@ -17,6 +17,7 @@ import ./database { accounts }
 import ./manholes
 import ./minimum_grade
 import ./people
+import ./pipes
 import ./sign_in
 
 fn add_routes(edit router: http.Router<Text>) {
@@ -27,6 +28,7 @@ fn add_routes(edit router: http.Router<Text>) {
   people.add_routes(edit router)
   manholes.add_routes(edit router)
   minimum_grade.add_routes(edit router)
+  pipes.add_routes(edit router)
   router.background(code_mail.send_queued)
   router.health("/healthz", () => true)
 }

@@ -26,6 +26,10 @@ fn Manhole.check_levels(self) {
   error.check(@invert_mm <= @rim_mm, "An invert can't be above its rim.", code: "invert_above_rim")
 }
 
+pub fn is_recorded(edit tx: Tx, code: Code) -> Bool {
+  tx.find<Manhole>(access.manholes(), code) is not none
+}
+
 fn list_manholes(_: SignedIn<Text>, paging: owned.Wanted<500>) -> Page<Manhole> {
   db.page<Manhole>(access.manholes(), "code", paging.page())
 }
@@ -36,7 +40,7 @@ fn show_manhole(_: SignedIn<Text>, code: Code) -> Manhole {
 
 fn add_manhole(recorder: Recorder, edit tx: Tx, new: Manhole) -> Created<Manhole> {
   new.check_levels()
-  if tx.find<Manhole>(access.manholes(), new.code) is not none {
+  if is_recorded(edit tx, new.code) {
     fail error.conflict("A manhole has that code already.", code: "code_taken")
   }
 
@@ -54,5 +58,10 @@ fn correct_manhole(recorder: Recorder, edit tx: Tx, code: Code, patch: Patch<Man
 }
 
 fn remove_manhole(recorder: Recorder, edit tx: Tx, code: Code) {
+  pipes = access.pipes().where("upstream = {code} or downstream = {code}")
+  if tx.one<Code>("select code from {pipes} limit 1") is not none {
+    fail error.conflict("Remove or move this manhole's pipes first.", code: "has_pipes")
+  }
+
   tx.must_change("delete from {access.manholes_for(recorder)} where code = {code}")
 }

@@ -1,0 +1,146 @@
+// Recording pipes, and showing each with its slope and flag. Neither is stored, so they can't fall
+// behind a corrected invert or a new minimum grade.
+import error
+import format { Flat }
+import json { Json }
+import sql { Row }
+import unicode
+import server/db { Tx }
+import server/http { Created, Patch, SignedIn }
+import server/verbs { Verbs }
+import ./access { Recorder }
+import ./fields { Code, Name }
+import ./grade { Elevation, Flag, Length, Minimum, Profile, Slope }
+import ./manholes
+import ./minimum_grade
+
+pub fn add_routes(edit router: http.Router<Text>) {
+  router.query("GET /pipes/:code", show_pipe)
+  router.change("POST /pipes", add_pipe)
+  router.change("PATCH /pipes/:code", correct_pipe)
+  router.change("DELETE /pipes/:code", remove_pipe)
+}
+
+// ## What a crew records
+
+pub type Diameter = Int where 1 <= it <= 100_000  // millimetres
+
+pub data Pipe {
+  code: Code,
+  upstream: Code,
+  downstream: Code,
+  length_mm: Length,
+  diameter_mm: Diameter?,
+  material: Name?,
+  street: Name?,
+}
+
+pub Pipe is Json { writes_null = true }
+pub Pipe is Row
+
+// Searches compare the keys, so that PVC and pvc are one material.
+data Stored { pipe: Pipe, material_key: Text?, street_key: Text? }
+Stored is Row { keyed_by = ["code"] }
+
+fn Stored.of(pipe: Pipe) -> Stored {
+  Stored {
+    pipe,
+    material_key: pipe.material.map(name => unicode.name_key(name)),
+    street_key: pipe.street.map(name => unicode.name_key(name)),
+  }
+}
+
+// ## What's worked out from it
+
+pub data Measured { pipe: Pipe, upstream_invert_mm: Elevation, downstream_invert_mm: Elevation }
+pub Measured is Row { keyed_by = ["code"] }
+
+pub fn measured() -> sql.Rows<Measured> {
+  """
+    select pipe.*, above.invert_mm as upstream_invert_mm, below.invert_mm as downstream_invert_mm
+    from {access.pipes()}
+    join {access.manholes()} above on above.code = pipe.upstream
+    join {access.manholes()} below on below.code = pipe.downstream
+    """
+}
+
+pub data Graded is Json {
+  pipe: Flat<Pipe>,
+  upstream_invert_mm: Elevation,
+  downstream_invert_mm: Elevation,
+  slope_permille: Slope,
+  flag: Flag,
+}
+
+pub fn Measured.graded(self, minimum: Minimum) -> Graded {
+  // The rules hold of what's shown, so they also catch inverts that are passed the wrong way round.
+  claim result.pipe.value == @pipe
+  claim result.upstream_invert_mm == @upstream_invert_mm
+  claim result.downstream_invert_mm == @downstream_invert_mm
+  spec fall = @upstream_invert_mm - @downstream_invert_mm
+  claim result.slope_permille.units == fall * 1000 * 10_000 / @pipe.length_mm
+  claim result.slope_permille.units.sign() == fall.sign()
+  claim (result.flag == :reverse) == (fall < 0)
+  claim (result.flag == :flat) == (0 <= fall * 1000 * 10_000 < minimum.units * @pipe.length_mm)
+
+  profile = Profile {
+    upstream_invert: @upstream_invert_mm,
+    downstream_invert: @downstream_invert_mm,
+    length: @pipe.length_mm,
+  }
+
+  Graded {
+    pipe: Flat { value: @pipe },
+    upstream_invert_mm: @upstream_invert_mm,
+    downstream_invert_mm: @downstream_invert_mm,
+    slope_permille: profile.slope(),
+    flag: profile.flag(minimum),
+  }
+}
+
+// ## Routes
+
+fn graded_pipe(edit tx: Tx, code: Code) -> Graded {
+  found = error.found(tx.find<Measured>(measured(), code))
+  found.graded(minimum_grade.current(edit tx))
+}
+
+fn check_ends(edit tx: Tx, pipe: Pipe) {
+  error.check(
+    pipe.upstream != pipe.downstream,
+    "A pipe joins two different manholes.",
+    code: "same_manhole",
+  )
+  if not manholes.is_recorded(edit tx, pipe.upstream) {
+    fail error.bad_request("The upstream manhole isn't recorded.", code: "unknown_manhole")
+  }
+
+  if not manholes.is_recorded(edit tx, pipe.downstream) {
+    fail error.bad_request("The downstream manhole isn't recorded.", code: "unknown_manhole")
+  }
+}
+
+fn show_pipe(_: SignedIn<Text>, edit tx: Tx, code: Code) -> Graded { graded_pipe(edit tx, code) }
+
+fn add_pipe(recorder: Recorder, edit tx: Tx, new: Pipe) -> Created<Graded> {
+  check_ends(edit tx, new)
+  if tx.find<Stored>(access.pipes(), new.code) is not none {
+    fail error.conflict("A pipe has that code already.", code: "code_taken")
+  }
+
+  tx.insert(access.pipes_for(recorder), Stored.of(new))
+  Created(graded_pipe(edit tx, new.code))
+}
+
+fn correct_pipe(recorder: Recorder, edit tx: Tx, code: Code, patch: Patch<Pipe>) -> Graded {
+  recorded = error.found(tx.find<Stored>(access.pipes(), code))
+  corrected = patch.applied_to(recorded.pipe)
+  error.check(corrected.code == code, "A pipe's code can't be changed.", code: "code_is_fixed")
+  check_ends(edit tx, corrected)
+  tx.save(access.pipes_for(recorder), recorded, Stored.of(corrected))
+  graded_pipe(edit tx, code)
+}
+
+fn remove_pipe(recorder: Recorder, edit tx: Tx, code: Code) {
+  tx.must_change("delete from {access.pipes_for(recorder)} where code = {code}")
+}

@@ -18,6 +18,7 @@ import ./manholes
 import ./minimum_grade
 import ./people
 import ./pipes
+import ./search
 import ./sign_in
 
 fn add_routes(edit router: http.Router<Text>) {
@@ -29,6 +30,7 @@ fn add_routes(edit router: http.Router<Text>) {
   manholes.add_routes(edit router)
   minimum_grade.add_routes(edit router)
   pipes.add_routes(edit router)
+  search.add_routes(edit router)
   router.background(code_mail.send_queued)
   router.health("/healthz", () => true)
 }

@@ -1,0 +1,125 @@
+import random
+import server/scenarios { Reply, TestClient }
+import ./main { with_server }
+import ./manholes { record_manhole }
+import ./people { joined }
+import ./pipes { Pipe, between, record_pipe }
+import ./sign_in { signed_in }
+
+with scenarios
+
+// Four pipes, whose slopes are 10, 2, -1 and 5 per thousand.
+pub fn record_town(client: TestClient) {
+  for (code, invert) in [("A", 1000), ("B", 500), ("C", 400), ("D", 450), ("E", 200)] {
+    record_manhole(client, code, invert)
+  }
+
+  record_pipe(client, Pipe {
+    ..between("P1", "A", "B"),
+    diameter_mm: 200,
+    material: "PVC",
+    street: "Oak Street",
+  })
+
+  record_pipe(client, Pipe {
+    ..between("P2", "B", "C"),
+    diameter_mm: 300,
+    material: "Clay",
+    street: "Oak Street",
+  })
+
+  record_pipe(client, Pipe {
+    ..between("P3", "C", "D"),
+    diameter_mm: 450,
+    material: "clay",
+    street: "Rue de l'Église",
+  })
+
+  record_pipe(client, between("P4", "D", "E"))
+}
+
+pub fn codes_in(page: Reply) -> Text {
+  List.filled_by(page.int_at("items.size"), i => page.text_at("items.{i}.code")).join(" ")
+}
+
+fn find(client: TestClient, filter: Str, rest: Str = "") -> Reply {
+  client.get("/pipes?filter={filter.percent_encode()}{rest}")
+}
+
+test "an engineer searches by grade, diameter, material or street" {
+  with_server(() => {
+    record_town(signed_in("sue"))
+    ed = joined("ed", :engineer)
+    for (filter, codes) in [
+      ("", "P1 P2 P3 P4"),
+      ("slope_permille >= 2 and slope_permille < 5.5", "P2 P4"),
+      (`flag != "ok"`, "P2 P3"),
+      ("diameter_mm >= 300", "P2 P3"),
+      ("diameter_mm = null", "P4"),
+      (`material = "CLAY"`, "P2 P3"),
+      (`material in ("pvc", "iron") or flag = "reverse"`, "P1 P3"),
+      (`street contains "ÉGLISE"`, "P3"),
+      (`street contains "%"`, ""),
+      (`street = "x'; drop table pipe; --"`, ""),
+    ] {
+      expect codes_in(find(ed, filter)) == codes
+    }
+  })
+}
+
+test "a search finds a pipe by its corrected street" {
+  with_server(() => {
+    sue = signed_in("sue")
+    record_town(sue)
+    _ = sue.patch("/pipes/P1", `{"street":"Elm Road"}`)
+    _ = sue.patch("/pipes/P2", `{"street":null}`)
+    expect codes_in(find(sue, `street starts_with "elm" or street starts_with "oak"`)) == "P1"
+  })
+}
+
+test "results are sorted, and come a page at a time" {
+  with_server(() => {
+    sue = signed_in("sue")
+    record_town(sue)
+    first = sue.get("/pipes?sort=slope_permille&limit=3")
+    expect codes_in(first) == "P3 P2 P4"
+    expect codes_in(sue.get("/pipes?sort=slope_permille&after={first.text_at("next")}")) == "P1"
+  })
+}
+
+test "a search that makes no sense is refused" {
+  with_server(() => {
+    sue = signed_in("sue")
+    for filter in ["slope_permille <", "colour = 1", `diameter_mm = "wide"`, "street = \"\u{0}\""] {
+      expect find(sue, filter).status() == 400
+    }
+
+    expect sue.get("/pipes?sort=colour").status() == 400
+  })
+}
+
+test "a search goes by the same slope and flag as a reply shows" {
+  with_server(() => {
+    sue = signed_in("sue")
+    var cases: List<(Int, Int)> = [
+      (1, 10_000_000),
+      (-1, 10_000_000),
+      (0, 1),
+      (250, 50_000),
+      (250, 50_001),
+      (-100, 30_000),
+      (9_999_999, 1),
+    ]
+    var rng = random.new(7)
+    for _ in 0..10 { cases.push((rng.below(1000) - 300, rng.below(120_000) + 1)) }
+
+    record_manhole(sue, "OUT", 0)
+    for i, (fall, length_mm) in cases {
+      record_manhole(sue, "M{i}", fall)
+      record_pipe(sue, Pipe { ..between("P{i}", "M{i}", "OUT"), length_mm })
+      shown = sue.get("/pipes/P{i}")
+      same = "slope_permille = {shown.json_at("slope_permille")} and flag = {shown.json_at("flag")}"
+      expect codes_in(find(sue, "code = 'P{i}' and {same}")) == "P{i}"
+    }
+  })
+}

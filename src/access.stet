@@ -39,6 +39,11 @@ pub Recorder is verbs.Caller<Text> {
   }
 }
 
+// An engineer or a supervisor.
+pub type Analyst = verbs.HasRole<Text, 1>
+
+expect Role.engineer.rank == 1
+
 // ## Tables
 // The whole department works on one survey, so everyone who's signed in may read it.
 
@@ -70,3 +75,15 @@ Pipes is tables.Shared {
 
 pub fn pipes() -> sql.Rows<Pipes> { Pipes.rows().read_only() }
 pub fn pipes_for(_: Recorder) -> sql.Writable<Pipes, sql.Everyone> { Pipes.rows() }
+
+// A saved search is private to whoever saved it.
+pub type SavedSearches {}
+
+SavedSearches is tables.OfMember {
+  name = "saved_search"
+  member_column = "member_id"
+}
+
+pub fn searches_of(analyst: Analyst) -> sql.Writable<SavedSearches> {
+  SavedSearches.writable(analyst.caller.owner())
+}

@@ -60,5 +60,17 @@ pub Migrations is db.Schema {
         create index pipe_by_downstream on pipe (downstream)
         """,
     ),
+    db.step(
+      "create_saved_search",
+      """
+        create table saved_search (
+          id bigserial primary key,
+          member_id text not null references st_member on delete cascade,
+          name text not null,
+          filter text not null,
+          sort text not null,
+          unique (member_id, name))
+        """,
+    ),
   ]
 }

@@ -18,6 +18,7 @@ import ./manholes
 import ./minimum_grade
 import ./people
 import ./pipes
+import ./saved_searches
 import ./search
 import ./sign_in
 
@@ -31,6 +32,7 @@ fn add_routes(edit router: http.Router<Text>) {
   minimum_grade.add_routes(edit router)
   pipes.add_routes(edit router)
   search.add_routes(edit router)
+  saved_searches.add_routes(edit router)
   router.background(code_mail.send_queued)
   router.health("/healthz", () => true)
 }

@@ -29,6 +29,9 @@ pub fn results(edit tx: Tx, search: Search, wanted: PageRequest) -> Page<Graded>
   Page { items: page.items.map(pipe => pipe.graded(minimum)), next: page.next }
 }
 
+// Fails with 400 if the search couldn't be run.
+pub fn validate(edit tx: Tx, search: Search) { _ = query(search, minimum_grade.current(edit tx)) }
+
 fn query(search: Search, minimum: Minimum) -> Query {
   filter = if search.filter.is_blank() {
     filters.everything()

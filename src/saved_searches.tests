@@ -1,0 +1,48 @@
+import server/scenarios { Reply, TestClient }
+import ./main { with_server }
+import ./people { joined }
+import ./search { codes_in, record_town }
+import ./sign_in { signed_in }
+
+with scenarios
+
+pub fn post_search(client: TestClient, name: Name, filter: Str, sort: Str = "") -> Reply {
+  client.post("/searches", json.encode(NewSearch { name, filter, sort }))
+}
+
+test "a saved search is run on the survey as it is now" {
+  with_server(() => {
+    (sue, ed) = (signed_in("sue"), joined("ed", :engineer))
+    id = post_search(ed, "Flat clay", `slope_permille < 3 and material = "clay"`, "-code")
+      .int_at("id")
+    expect codes_in(ed.get("/searches/{id}/pipes")) == ""
+    record_town(sue)
+    expect codes_in(ed.get("/searches/{id}/pipes")) == "P3 P2"
+    expect ed.get("/searches").text_at("items.0.name") == "Flat clay"
+    expect ed.delete("/searches/{id}").status() == 204
+    expect ed.get("/searches/{id}/pipes").status() == 404
+  })
+}
+
+test "a saved search is its engineer's own" {
+  with_server(() => {
+    (sue, ed) = (signed_in("sue"), joined("ed", :engineer))
+    id = post_search(ed, "All", "").int_at("id")
+    expect sue.get("/searches").int_at("items.size") == 0
+    expect sue.get("/searches/{id}/pipes").status() == 404
+      and sue.delete("/searches/{id}").status() == 404
+    expect post_search(ed, "All", "").status() == 409
+      and post_search(sue, "All", "").status() == 201
+    expect post_search(joined("ann", :surveyor), "All", "").status() == 403
+  })
+}
+
+test "a search that couldn't be run isn't saved" {
+  with_server(() => {
+    sue = signed_in("sue")
+    expect post_search(sue, "Bad", "colour = 1").status() == 400
+    expect post_search(sue, "Bad", "", "colour").status() == 400
+    expect post_search(sue, "Bad", "street = \"\u{0}\"").status() == 400
+    expect sue.get("/searches").int_at("items.size") == 0
+  })
+}

@@ -12,6 +12,7 @@ import server/members_sql
 import server/session { Sessions }
 import server/session_sql
 import ./access { Role }
+import ./catchment
 import ./code_mail
 import ./database { accounts }
 import ./manholes
@@ -33,6 +34,7 @@ fn add_routes(edit router: http.Router<Text>) {
   pipes.add_routes(edit router)
   search.add_routes(edit router)
   saved_searches.add_routes(edit router)
+  catchment.add_routes(edit router)
   router.background(code_mail.send_queued)
   router.health("/healthz", () => true)
 }

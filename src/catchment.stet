@@ -1,0 +1,89 @@
+// The area that drains through each manhole. It's worked out for each request, from the whole
+// network as it was at one moment.
+import error
+import json { Json }
+import sql { Row }
+import server/db { Page, Tx }
+import server/http { Request, SignedIn }
+import server/owned
+import server/verbs { Verbs }
+import ./access
+import ./drainage { Area, Link, Network }
+import ./fields { Code }
+
+// These aren't `query` routes, so that they give their connection back before they compute.
+pub fn add_routes(edit router: http.Router<Text>) {
+  router.read("GET /catchments", list_catchments)
+  router.read("GET /catchments/:code", show_catchment)
+}
+
+data Node { code: Text, area_m2: Area }
+Node is Row { keyed_by = ["code"] }
+data Edge is Row { code: Text, upstream: Text, downstream: Text }
+data Survey { manholes: List<Node>, pipes: List<Edge> }
+
+fn load(edit tx: Tx) -> Survey {
+  Survey {
+    manholes: tx.all<Node>("select code, area_m2 from {access.manholes()} order by code"),
+    pipes: tx.all<Edge>("select code, upstream, downstream from {access.pipes()} order by code"),
+  }
+}
+
+// A manhole's number in `network` is its place in the survey.
+type Numbered { network: Network, numbers: Map<Text, Size> }
+
+fn Survey.numbered(self) -> Numbered {
+  var numbers = Map<Text, Size>()
+  for number, manhole in @manholes { numbers[manhole.code] = number }
+
+  links = @pipes.map(pipe => Link {
+    from: number_in(numbers, pipe.upstream),
+    to: number_in(numbers, pipe.downstream),
+  })
+
+  network = Network.of(@manholes.map(manhole => manhole.area_m2), links)
+    else panic("every link joins two numbered manholes")
+  Numbered { network, numbers }
+}
+
+fn number_in(numbers: Map<Text, Size>, code: Str) -> Size {
+  numbers.get(code) else panic("a manhole that's named is in the same snapshot")
+}
+
+data Catchment { code: Text, area_m2: Area, accumulated_area_m2: Int?, is_on_loop: Bool }
+Catchment is Json { writes_null = true }
+
+fn Numbered.catchment(self, manhole: Node) -> Catchment {
+  total = @network.accumulated_area(number_in(@numbers, manhole.code))
+  Catchment {
+    code: manhole.code,
+    area_m2: manhole.area_m2,
+    accumulated_area_m2: total,
+    is_on_loop: total is none,
+  }
+}
+
+fn list_catchments(
+  _: SignedIn<Text>,
+  request: Request,
+  paging: owned.Wanted<500>,
+) -> Page<Catchment> {
+  (page, survey) = db.snapshot(tx => {
+    (tx.page<Node>(access.manholes(), "code", paging.page()), load(edit tx))
+  })
+
+  items = request.compute(() => {
+    numbered = survey.numbered()
+    page.items.map(manhole => numbered.catchment(manhole))
+  })
+
+  Page { items, next: page.next }
+}
+
+fn show_catchment(_: SignedIn<Text>, request: Request, code: Code) -> Catchment {
+  (manhole, survey) = db.snapshot(tx => {
+    (error.found(tx.find<Node>(access.manholes(), code)), load(edit tx))
+  })
+
+  request.compute(() => survey.numbered().catchment(manhole))
+}

@@ -1,0 +1,61 @@
+import server/scenarios { Reply, TestClient }
+import ./main { with_server }
+import ./manholes { record_manhole }
+import ./pipes { between, record_pipe }
+import ./sign_in { signed_in }
+
+with scenarios
+
+// Manholes A to E have areas of 1, 10, 100, 1,000 and 10,000, so each digit of a total says how
+// often one was counted. A pipe is named by its ends, so AB runs from A to B.
+fn with_network(pipes: [Str], scene: fn(TestClient)) {
+  with_server(() => {
+    sue = signed_in("sue")
+    for (code, area) in [("C", 100), ("E", 10_000), ("A", 1), ("D", 1000), ("B", 10)] {
+      record_manhole(sue, code, 0, area)
+    }
+
+    for code in pipes { record_pipe(sue, between(code, code[..1], code[1..])) }
+    scene(sue)
+  })
+}
+
+fn totals_in(page: Reply) -> Text {
+  List
+    .filled_by(page.int_at("items.size"), i => page.json_at("items.{i}.accumulated_area_m2"))
+    .join(" ")
+}
+
+test "each area upstream is counted once, though the branches rejoin" {
+  with_network(["AB", "AC", "BD", "CD"], sue => {
+    expect totals_in(sue.get("/catchments")) == "1 11 101 1111 10000"
+    expect sue.get("/catchments/D").body
+      == `{"code":"D","area_m2":1000,"accumulated_area_m2":1111,"is_on_loop":false}`
+    expect sue.get("/catchments/X").status() == 404
+  })
+}
+
+test "a total includes manholes that are on another page" {
+  with_network(["EA", "AD"], sue => {
+    first = sue.get("/catchments?limit=2")
+    expect totals_in(first) == "10001 10"
+    expect totals_in(sue.get("/catchments?after={first.text_at("next")}")) == "100 11001 10000"
+  })
+}
+
+test "totals follow a corrected area or pipe, and not the inverts" {
+  with_network(["AB", "BC"], sue => {
+    _ = sue.patch("/manholes/A", `{"area_m2":2,"invert_mm":-500}`)
+    _ = sue.patch("/pipes/BC", `{"downstream":"E"}`)
+    expect totals_in(sue.get("/catchments")) == "2 12 100 1000 10012"
+  })
+}
+
+test "a manhole on a loop has no total, until the loop is mended" {
+  with_network(["AB", "BC", "CB", "CD"], sue => {
+    expect totals_in(sue.get("/catchments")) == "1 null null 1111 10000"
+    expect sue.get("/catchments/B").json_at("is_on_loop") == "true"
+    _ = sue.delete("/pipes/CB")
+    expect totals_in(sue.get("/catchments")) == "1 11 111 1111 10000"
+  })
+}

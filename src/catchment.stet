@@ -1,5 +1,5 @@
-// The area that drains through each manhole. It's worked out for each request, from the whole
-// network as it was at one moment.
+// The area that drains through each manhole, and the network's loops. Both are worked out for each
+// request, from the whole network as it was at one moment.
 import error
 import json { Json }
 import sql { Row }
@@ -15,6 +15,7 @@ import ./fields { Code }
 pub fn add_routes(edit router: http.Router<Text>) {
   router.read("GET /catchments", list_catchments)
   router.read("GET /catchments/:code", show_catchment)
+  router.read("GET /loops", list_loops)
 }
 
 data Node { code: Text, area_m2: Area }
@@ -49,6 +50,8 @@ fn Survey.numbered(self) -> Numbered {
 fn number_in(numbers: Map<Text, Size>, code: Str) -> Size {
   numbers.get(code) else panic("a manhole that's named is in the same snapshot")
 }
+
+// ## Catchments
 
 data Catchment { code: Text, area_m2: Area, accumulated_area_m2: Int?, is_on_loop: Bool }
 Catchment is Json { writes_null = true }
@@ -86,4 +89,33 @@ fn show_catchment(_: SignedIn<Text>, request: Request, code: Code) -> Catchment 
   })
 
   request.compute(() => survey.numbered().catchment(manhole))
+}
+
+// ## Loops
+
+data Loop { manholes: List<Text> = [], pipes: List<Text> = [] }
+data Loops is Json { items: List<Loop> }
+
+fn Survey.loops(self) -> List<Loop> {
+  network = @numbered().network
+  loop_numbers = network.loop_numbers()
+  var loops = Map<Int, Loop>()
+  for at, manhole in @manholes {
+    if loop_numbers[at] is some(number) {
+      loops.get_or_insert(number, Loop {}).manholes.push(manhole.code)
+    }
+  }
+
+  for at, link in network.links {
+    if loop_numbers[link.from] is some(number) and loop_numbers[link.to] == number {
+      loops.get_or_insert(number, Loop {}).pipes.push(@pipes[at].code)
+    }
+  }
+
+  loops.values()
+}
+
+fn list_loops(_: SignedIn<Text>, request: Request) -> Loops {
+  survey = db.snapshot(tx => load(edit tx))
+  Loops { items: request.compute(() => survey.loops()) }
 }

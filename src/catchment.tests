@@ -59,3 +59,15 @@ test "a manhole on a loop has no total, until the loop is mended" {
     expect totals_in(sue.get("/catchments")) == "1 11 111 1111 10000"
   })
 }
+
+test "each loop is reported with its own manholes and pipes" {
+  with_network(["AB", "BA", "BC", "CD", "DE", "EC"], sue => {
+    first = `{"manholes":["A","B"],"pipes":["AB","BA"]}`
+    second = `{"manholes":["C","D","E"],"pipes":["CD","DE","EC"]}`
+    expect sue.get("/loops").json_at("items") == "[{first},{second}]"
+  })
+}
+
+test "branches that rejoin aren't a loop" {
+  with_network(["AB", "AC", "BD", "CD"], sue => { expect sue.get("/loops").body == `{"items":[]}` })
+}

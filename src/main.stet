@@ -19,6 +19,7 @@ import ./manholes
 import ./minimum_grade
 import ./people
 import ./pipes
+import ./repair_sheet
 import ./saved_searches
 import ./search
 import ./sign_in
@@ -35,6 +36,7 @@ fn add_routes(edit router: http.Router<Text>) {
   search.add_routes(edit router)
   saved_searches.add_routes(edit router)
   catchment.add_routes(edit router)
+  repair_sheet.add_routes(edit router)
   router.background(code_mail.send_queued)
   router.health("/healthz", () => true)
 }

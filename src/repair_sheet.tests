@@ -1,0 +1,49 @@
+import server/scenarios { TestClient }
+import ./main { with_server }
+import ./manholes { record_manhole }
+import ./people { joined }
+import ./pipes { Pipe, between, record_pipe }
+import ./search { record_town }
+import ./sign_in { signed_in }
+
+with scenarios
+
+// Returns each row's cells, joined by bars.
+fn sheet_for(client: TestClient) -> List<Text> {
+  csv.rows(client.get("/flagged.csv").body.trim_prefix("\u{feff}"), ',').map(row => row.join("|"))
+}
+
+test "the spreadsheet has the flagged pipes and no others, worst first" {
+  with_server(() => {
+    record_town(signed_in("sue"))
+    ed = joined("ed", :engineer)
+    expect sheet_for(ed) == [
+      "code|flag|slope_permille|street|material|diameter_mm|length_mm|upstream|upstream_invert_mm|downstream|downstream_invert_mm",
+      "P3|reverse|-1.0000|Rue de l'Église|clay|450|50000|C|400|D|450",
+      "P2|flat|2.0000|Oak Street|Clay|300|50000|B|500|C|400",
+    ]
+
+    expect ed.get("/flagged.csv").header("content-disposition").contains("flagged-pipes.csv")
+    expect joined("ann", :surveyor).get("/flagged.csv").status() == 403
+  })
+}
+
+test "the spreadsheet follows a corrected invert and a new minimum" {
+  with_server(() => {
+    sue = signed_in("sue")
+    record_town(sue)
+    _ = sue.patch("/manholes/D", `{"invert_mm":250}`)
+    _ = sue.put("/minimum-grade", `{"permille":2}`)
+    expect sheet_for(sue)[1..] == ["P4|flat|1.0000||||50000|D|250|E|200"]
+  })
+}
+
+test "a spreadsheet won't run what a crew typed, or take a code for a number" {
+  with_server(() => {
+    sue = signed_in("sue")
+    record_manhole(sue, "A", -20)
+    record_manhole(sue, "B", -20)
+    record_pipe(sue, Pipe { ..between("007", "A", "B"), street: "=1+1", material: `6", clay` })
+    expect sheet_for(sue)[1..] == [`'007|flat|0.0000|'=1+1|6", clay||50000|A|-20|B|-20`]
+  })
+}

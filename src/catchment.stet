@@ -13,9 +13,12 @@ import ./fields { Code }
 
 // These aren't `query` routes, so that they give their connection back before they compute.
 pub fn add_routes(edit router: http.Router<Text>) {
-  router.read("GET /catchments", list_catchments)
-  router.read("GET /catchments/:code", show_catchment)
-  router.read("GET /loops", list_loops)
+  // Reading a city's rows can't go in `compute`, and takes about as long as the usual limit.
+  router.with(http.Options { cpu: 2s }, group => {
+    group.read("GET /catchments", list_catchments)
+    group.read("GET /catchments/:code", show_catchment)
+    group.read("GET /loops", list_loops)
+  })
 }
 
 data Node { code: Text, area_m2: Area }

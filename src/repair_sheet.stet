@@ -9,20 +9,26 @@ import ./grade { Minimum }
 import ./minimum_grade
 import ./pipes { Graded, Measured }
 
-pub fn add_routes(edit router: http.Router<Text>) { router.read("GET /flagged.csv", download) }
-
-fn download(_: Analyst, request: Request) -> Response {
-  (measured, minimum) = db.snapshot(tx => {
-    (
-      tx.all<Measured>("select * from {pipes.measured()} order by code"),
-      minimum_grade.current(edit tx),
-    )
+pub fn add_routes(edit router: http.Router<Text>) {
+  // The sheet is sorted and written in memory, and a city's can need more than the usual limits.
+  router.with(http.Options { cpu: 2s, memory: 1 << 30 }, group => {
+    group.read("GET /flagged.csv", download)
   })
-
-  sheets.download("flagged-pipes.csv", request.compute(() => sheet_of(flagged(measured, minimum))))
 }
 
-// Returns the flagged pipes, with the lowest slope first.
+fn download(_: Analyst, request: Request) -> Response {
+  minimum = db.snapshot(tx => minimum_grade.current(edit tx))
+
+  // Reading in batches lets other requests have their turns, and keeps only the flagged pipes.
+  var rows = List<Graded>()
+  db.each_batch("select * from {pipes.measured()} order by code", (batch: List<Measured>) => {
+    rows.append(flagged(batch, minimum))
+  })
+
+  rows.sort_by_int(pipe => pipe.slope_permille.units)
+  sheets.download("flagged-pipes.csv", request.compute(() => sheet_of(rows)))
+}
+
 fn flagged(measured: [Measured], minimum: Minimum) -> List<Graded> {
   claim every pipe in measured {
     if pipe.graded(minimum).flag != :ok { result.has(pipe.graded(minimum)) }
@@ -30,10 +36,7 @@ fn flagged(measured: [Measured], minimum: Minimum) -> List<Graded> {
 
   claim every pipe in result { pipe.flag != :ok }
 
-  measured
-    .map(pipe => pipe.graded(minimum))
-    .filter(pipe => pipe.flag != :ok)
-    .sorted_by(pipe => pipe.slope_permille.units)
+  measured.map(pipe => pipe.graded(minimum)).filter(pipe => pipe.flag != :ok)
 }
 
 // A spreadsheet would turn a code such as 007 or 3-4 into a number or a date, unless it's `:words`.

@@ -1,0 +1,102 @@
+#!/usr/bin/env python3
+"""Runs the built program on a city's network, in the shape that costs it most.
+
+The manholes form one long line, so a total near the end has nearly all of them upstream. A bypass
+around every manhole makes branches rejoin all the way down, every pipe is flagged, and the first
+thousand manholes are a loop. The areas, codes and names are as large as allowed.
+"""
+import csv
+import io
+import json
+import os
+import subprocess
+import time
+import urllib.parse
+import urllib.request
+
+MANHOLES = 100_000
+PIPES = 2 * MANHOLES - 2
+LOOP = 1_000
+AREA = 1_000_000_000
+headers = {"content-type": "application/json"}
+
+
+def call(path, body=None):
+    started = time.monotonic()
+    data = None if body is None else json.dumps(body).encode()
+    request = urllib.request.Request(os.environ["URL"] + path, data, headers)
+    with urllib.request.urlopen(request, timeout=60) as reply:
+        text = reply.read().decode("utf-8-sig")
+    if (seconds := time.monotonic() - started) > 0.1:
+        print(f"{seconds:5.2f} s  {path[:80]}")
+    return text
+
+
+def get(path, **query):
+    return json.loads(call(f"{path}?{urllib.parse.urlencode(query)}"))
+
+
+def wait_until_up():
+    for _ in range(300):
+        try:
+            return call("/healthz")
+        except OSError:
+            time.sleep(0.1)
+    raise SystemExit("the server didn't start")
+
+
+def fill_database():
+    subprocess.run(["psql", os.environ["DATABASE_URL"], "-q", "-v", "ON_ERROR_STOP=1", "-c", f"""
+        create function pg_temp.code(prefix text, n int) returns text
+          return prefix || '-' || lpad(n::text, 37, '0');
+        insert into manhole
+          select pg_temp.code('MH', n), 0, -n, {AREA} from generate_series(1, {MANHOLES}) n;
+        analyze manhole;
+        insert into pipe
+          select pg_temp.code('P' || step, n), pg_temp.code('MH', n), pg_temp.code('MH', n + step),
+            50000, 300, repeat('c', 100), repeat('c', 100),
+            rpad('Street ' || n / 10, 100, '.'), rpad('street ' || n / 10, 100, '.')
+          from generate_series(1, 2) step, generate_series(1, {MANHOLES} - step) n;
+        insert into pipe (code, upstream, downstream, length_mm)
+          values ('BACK', pg_temp.code('MH', {LOOP}), pg_temp.code('MH', 1), 1000);
+        analyze pipe
+        """], check=True)
+
+
+def check_routes():
+    assert get(f"/catchments/MH-{MANHOLES:037}")["accumulated_area_m2"] == MANHOLES * AREA
+    assert get(f"/catchments/MH-{1:037}")["accumulated_area_m2"] is None
+
+    page = get("/manholes")
+    for _ in range(MANHOLES // 500 - 2):
+        page = get("/manholes", after=page["next"])
+    totals = [item["accumulated_area_m2"] for item in get("/catchments", after=page["next"])["items"]]
+    assert totals == [n * AREA for n in range(MANHOLES - 499, MANHOLES + 1)]
+
+    [loop] = get("/loops")["items"]
+    assert len(loop["manholes"]) == LOOP and len(loop["pipes"]) == 2 * LOOP - 2
+
+    worst = get("/pipes", sort="slope_permille")["items"]
+    assert len(worst) == 500 and worst[0]["code"] == "BACK" and worst[0]["slope_permille"] == -999
+    assert len(get("/pipes", filter='street starts_with "STREET 77." and flag = "flat"')["items"]) == 20
+
+    rows = list(csv.DictReader(io.StringIO(call("/flagged.csv"))))
+    assert len(rows) == PIPES and rows[0]["code"] == "BACK" and rows[0]["flag"] == "reverse"
+
+
+login = {"email": "sue@example.com", "password": "a long password"}
+settings = {
+    "SUPERVISOR_EMAIL": login["email"],
+    "SUPERVISOR_PASSWORD": login["password"],
+    "SMTP": "log",
+    "MAIL_FROM": "survey@example.com",
+}
+server = subprocess.Popen([os.environ["PROGRAM"]], env=os.environ | settings)
+try:
+    wait_until_up()
+    fill_database()
+    headers["authorization"] = "Bearer " + json.loads(call("/login", login))["token"]
+    check_routes()
+finally:
+    server.terminate()
+    server.wait()

@@ -13,3 +13,20 @@
 4. A loop is reported, and no area is accumulated around it.
 5. The repair spreadsheet has every flagged pipe and no other, by the latest measurements.
 6. Apart from the first supervisor, only people whom a supervisor has invited get in, and only with a password that they chose by a code mailed to them.
+
+## Other rules
+- A manhole's or a pipe's code is 1 to 40 capitals, digits, `-`, `_` or `.`, and begins with a capital or a digit. It can't be changed. Recording one again gets 409, so a repeated request never adds a second row.
+- Elevations are whole millimetres within 10 km of the datum, and an invert can't be above its rim.
+- A pipe is 1 mm to 10 km long, and 1 mm to 100 m across. A manhole's own area is 0 to 1,000 km², in whole square metres.
+- A street, a material or a search's name is 1 to 100 characters on one line.
+- The minimum grade is 0 to 1,000‰, with up to four decimal places. A pipe at exactly the minimum isn't flagged. A level pipe is flat, unless the minimum is 0.
+- A pipe joins two different manholes that are already recorded. Several pipes may join the same two.
+- A manhole can't be removed while it has pipes.
+- A pipe that closes a loop is accepted, and the loop is then reported. Loops that share a manhole are reported as one.
+- Any surveyor may correct or remove what another recorded. Engineers can't change the survey.
+- A saved search is private, even from supervisors, and its name is unique among its owner's.
+- The spreadsheet is CSV. A cell that a spreadsheet would run as a formula, or a code or name that it would turn into a number, begins with `'`.
+- A mailed code works once. An invitation's lasts a week, and a forgotten password's an hour. While a code is unused, asking for another within ten minutes sends nothing.
+- Inviting someone again before they've chosen a password ends their old code, and sets their role anew. An invitation outlasts its supervisor, so disable the person to withdraw it.
+- A password has at least 8 characters and can't be a well-known one. Choosing one signs that person out everywhere, and a session otherwise lasts 30 days.
+- Only the first supervisor can change, disable or invite again another supervisor, and nobody can do that to the first.

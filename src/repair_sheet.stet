@@ -34,7 +34,9 @@ fn flagged(measured: [Measured], minimum: Minimum) -> List<Graded> {
     if pipe.graded(minimum).flag != :ok { result.has(pipe.graded(minimum)) }
   }
 
-  claim every pipe in result { pipe.flag != :ok }
+  claim every row in result {
+    row.flag != :ok and any pipe in measured { row == pipe.graded(minimum) }
+  }
 
   measured.map(pipe => pipe.graded(minimum)).filter(pipe => pipe.flag != :ok)
 }

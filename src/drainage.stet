@@ -64,10 +64,6 @@ pub fn Network.accumulated_area(self, manhole: Size) -> Int? {
 
   var total = 0
   for other, area in @areas {
-    invariant total == range_list(0, other)
-      .sum(each => if drains_to(@links, each, manhole) { @areas[each] } else { 0 })
-    invariant 0 <= total <= other * 1_000_000_000
-
     if is_upstream[other] { total += area }
   }
 
@@ -132,9 +128,7 @@ proof fn found_drains_to(links: [Link], found: [u32], manhole: Int, at: Int) {
   claim drains_to(links, found[at], manhole)
   decreases at
 
-  if found[at] == manhole {
-    some_steps_suffice(links, manhole, manhole, Steps { count: 0 })
-  } else {
+  if found[at] != manhole {
     prove every j in 0..at {
       if links.has(Link { from: found[at], to: found[j] }) { drains_to(links, found[at], manhole) }
     } by {

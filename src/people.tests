@@ -1,6 +1,9 @@
-import server/scenarios { Reply, TestClient, anonymous, checkpoint, kill, set_peer, start, wait }
+import server/scenarios {
+  Reply, TestClient, anonymous, checkpoint, consistently, day, kill, move_clock, set_peer, start,
+  wait,
+}
 import ./main { with_server }
-import ./sign_in { choose_password, mailed_code, signed_in, try_login }
+import ./sign_in { ask_for_code, choose_password, mailed_code, signed_in, try_login }
 
 with scenarios
 
@@ -8,11 +11,17 @@ pub fn invite_as(client: TestClient, name: Str, role: Role) -> Reply {
   client.post("/people", json.encode(Invitation { email: "{name}@example.com", role }))
 }
 
+// Invites someone, and returns the code that they're mailed.
+fn invitation_from(supervisor: TestClient, name: Str, role: Role) -> Text {
+  since = checkpoint()
+  expect invite_as(supervisor, name, role).status() == 201
+  mailed_code(name, since)
+}
+
 // Invites someone, who chooses a password and signs in.
 pub fn joined(name: Str, role: Role) -> TestClient {
-  since = checkpoint()
-  expect invite_as(signed_in("sue"), name, role).status() == 201
-  expect choose_password(mailed_code(name, since), "{name}'s password").status() == 204
+  code = invitation_from(signed_in("sue"), name, role)
+  expect choose_password(code, "{name}'s password").status() == 204
   signed_in(name)
 }
 
@@ -51,6 +60,84 @@ test "an invitation is mailed after the relay's outage and a restart" {
     since = checkpoint()
     start([])
     expect choose_password(mailed_code("ann", since), "ann's password").status() == 204
+  })
+}
+
+test "an invitation lasts a week, and then only a supervisor can renew it" {
+  with_server(() => {
+    sue = signed_in("sue")
+    (for_ann, for_bo) =
+      (invitation_from(sue, "ann", :surveyor), invitation_from(sue, "bo", :surveyor))
+    move_clock(day * 7 - 1m)
+    expect choose_password(for_ann, "ann's password").status() == 204
+    move_clock(2m)
+    expect choose_password(for_bo, "bo's password").status() == 403
+
+    since = checkpoint()
+    expect ask_for_code("bo").status() == 202
+    expect consistently(20s, () => since.outgoing_calls("MAIL").is_empty())
+    expect choose_password(invitation_from(sue, "bo", :surveyor), "bo's password").status() == 204
+  })
+}
+
+test "someone who has lost their invitation asks for another, which lasts a week again" {
+  with_server(() => {
+    lost = invitation_from(signed_in("sue"), "ed", :engineer)
+    move_clock(day * 6)
+    since = checkpoint()
+    expect ask_for_code("ed").status() == 202
+    code = mailed_code("ed", since)
+    expect choose_password(lost, "ed's password").status() == 403
+    move_clock(day * 7 - 1m)
+    expect choose_password(code, "ed's password").status() == 204
+    expect try_login("ed", "ed's password").text_at("role") == "engineer"
+  })
+}
+
+test "inviting someone again ends their old code at once, and sets their role anew" {
+  with_server(() => {
+    sue = signed_in("sue")
+    first = invitation_from(sue, "ed", :supervisor)
+
+    // The old code mustn't last until the new one can be mailed.
+    set_peer("smtp", :down)
+    since = checkpoint()
+    expect invite_as(sue, "ed", :surveyor).status() == 201
+    expect choose_password(first, "ed's password").status() == 403
+    set_peer("smtp", :ok)
+
+    second = mailed_code("ed", since)
+    expect choose_password(first, "ed's password").status() == 403
+    expect choose_password(second, "ed's password").status() == 204
+    expect try_login("ed", "ed's password").text_at("role") == "surveyor"
+  })
+}
+
+test "an invitation outlasts its supervisor, and disabling its person withdraws it" {
+  with_server(() => {
+    (sue, sam) = (signed_in("sue"), joined("sam", :supervisor))
+    for_ann = invitation_from(sam, "ann", :surveyor)
+    since = checkpoint()
+    bo = "/people/{invite_as(sam, "bo", :surveyor).text_at("id")}"
+    for_bo = mailed_code("bo", since)
+
+    for path in [path_of("sam"), bo] {
+      expect sue.patch(path, `{"is_disabled":true}`).status() == 204
+    }
+
+    expect choose_password(for_ann, "ann's password").status() == 204
+    expect choose_password(for_bo, "bo's password").status() == 403
+  })
+}
+
+test "only the first supervisor can change another, or invite them again" {
+  with_server(() => {
+    (sue, sam) = (signed_in("sue"), joined("sam", :supervisor))
+    path = "/people/{invite_as(sam, "sid", :supervisor).text_at("id")}"
+    expect invite_as(sam, "sid", :surveyor).status() == 403
+    expect sam.patch(path, `{"role":"surveyor"}`).status() == 403
+    expect sam.patch(path, `{"is_disabled":true}`).status() == 403
+    expect invite_as(sue, "sid", :surveyor).text_at("role") == "surveyor"
   })
 }
 

@@ -1,6 +1,7 @@
+import tasks
 import server/scenarios {
-  Checkpoint, Reply, TestClient, anonymous, as_user, becomes_true, checkpoint, consistently,
-  last_as_reply, wait,
+  Checkpoint, Reply, TestClient, anonymous, as_user, becomes_true, checkpoint, consistently, day,
+  last_as_reply, move_clock, wait,
 }
 import ./main { with_server }
 import ./people { invite_as, joined }
@@ -27,7 +28,7 @@ pub fn choose_password(code: Str, password: Str) -> Reply {
   anonymous().post("/password", json.object().put("code", code).put("password", password).finish())
 }
 
-fn ask_for_code(name: Str) -> Reply {
+pub fn ask_for_code(name: Str) -> Reply {
   anonymous().post("/password/code", json.object().put("email", "{name}@example.com").finish())
 }
 
@@ -46,6 +47,26 @@ test "signing out ends the session" {
     expect sue.post("/logout", "").status() == 204
     expect invite_as(sue, "ann", :surveyor).status() == 401
   })
+}
+
+test "a session lasts 30 days, whether or not it's used" {
+  with_server(() => {
+    (busy, idle) = (signed_in("sue"), signed_in("sue"))
+    move_clock(day * 15)
+    expect busy.get("/manholes").status() == 200
+    move_clock(day * 15 - 1m)
+    for client in [busy, idle] { expect client.get("/manholes").status() == 200 }
+    move_clock(2m)
+    for client in [busy, idle] { expect client.get("/manholes").status() == 401 }
+    expect signed_in("sue").get("/manholes").status() == 200
+  })
+}
+
+// Asks for a code, and returns the one that's mailed.
+fn new_code(name: Str) -> Text {
+  since = checkpoint()
+  expect ask_for_code(name).status() == 202
+  mailed_code(name, since)
 }
 
 test "a new code replaces a forgotten password, works once, and ends the old sessions" {
@@ -71,6 +92,70 @@ test "a code for a forgotten password lasts an hour" {
     code = mailed_code("sue", since)
     wait(61m)
     expect choose_password(code, "another password").status() == 403
+  })
+}
+
+test "a code for a forgotten password still works just before its hour is up" {
+  with_server(() => {
+    code = new_code("sue")
+    move_clock(59m)
+    expect choose_password(code, "another password").status() == 204
+  })
+}
+
+test "while a code is unused, another is only sent after ten minutes" {
+  with_server(() => {
+    first = new_code("sue")
+    move_clock(9m)
+    since = checkpoint()
+    expect ask_for_code("sue").status() == 202
+    expect consistently(20s, () => since.outgoing_calls("MAIL").is_empty())
+
+    move_clock(1m)
+    second = new_code("sue")
+    expect choose_password(first, "another password").status() == 403
+    expect choose_password(second, "another password").status() == 204
+  })
+}
+
+test "a short or well-known password is refused, and doesn't use up the code" {
+  with_server(() => {
+    code = new_code("sue")
+    for weak in ["k7#pq2z", "password"] { expect choose_password(code, weak).status() == 400 }
+    expect choose_password(code, "k7#pq2zv").status() == 204
+  })
+}
+
+test "of two who use one code at once, just one sets the password" {
+  with_server(() => {
+    (code, passwords) = (new_code("sue"), ["first password", "second password"])
+    statuses = simulate(
+      only: [],
+      () => tasks.map_index(2, i => choose_password(code, passwords[i]).status()),
+    )
+    expect statuses.sorted() == [204, 403]
+    for i, password in passwords {
+      expect try_login("sue", password).status() == if statuses[i] == 204 { 200 } else { 401 }
+    }
+  })
+}
+
+test "a code goes only to its owner's mailbox, and a password or a token goes nowhere" {
+  with_server(() => {
+    since = checkpoint()
+    code = new_code("sue")
+    expect choose_password(code, "another password").status() == 204
+    expect choose_password(code, "another password").status() == 403
+    token = try_login("sue", "another password").text_at("token")
+    expect as_user("sue").with_header("authorization", "Bearer {token}").get("/loops").status()
+      == 200
+    wait(10s)
+    secrets = [("a code", code[..]), ("a password", "another password"), ("a token", token[..])]
+    since.check_places_reached(secrets, """
+      a code: mail to sue@example.com
+      a password: nowhere
+      a token: nowhere
+      """)
   })
 }
 

@@ -1,12 +1,12 @@
 // The spreadsheet of flagged pipes, for the repair program.
 import csv
+import sql { Row }
 import server/db
 import server/http { Request, Response }
 import server/sheets
 import server/verbs { Verbs }
 import ./access { Analyst }
 import ./grade { Minimum }
-import ./minimum_grade
 import ./pipes { Graded, Measured }
 
 pub fn add_routes(edit router: http.Router<Text>) {
@@ -16,29 +16,36 @@ pub fn add_routes(edit router: http.Router<Text>) {
   })
 }
 
-fn download(_: Analyst, request: Request) -> Response {
-  minimum = db.snapshot(tx => minimum_grade.current(edit tx))
+// Each pipe is read with the minimum grade, so that one statement sees both at the same moment.
+data Reading is Row { measured: Measured, minimum: Minimum }
 
+fn readings() -> sql.Rows<Reading> {
+  "select *, (select permille from {access.minimum_grade()}) as minimum from {pipes.measured()}"
+}
+
+fn Reading.graded(self) -> Graded { @measured.graded(@minimum) }
+
+fn download(_: Analyst, request: Request) -> Response {
   // Reading in batches lets other requests have their turns, and keeps only the flagged pipes.
   var rows = List<Graded>()
-  db.each_batch("select * from {pipes.measured()} order by code", (batch: List<Measured>) => {
-    rows.append(flagged(batch, minimum))
+  db.each_batch("select * from {readings()} order by code", (batch: List<Reading>) => {
+    rows.append(flagged(batch))
   })
 
   rows.sort_by_int(pipe => pipe.slope_permille.units)
   sheets.download("flagged-pipes.csv", request.compute(() => sheet_of(rows)))
 }
 
-fn flagged(measured: [Measured], minimum: Minimum) -> List<Graded> {
-  claim every pipe in measured {
-    if pipe.graded(minimum).flag != :ok { result.has(pipe.graded(minimum)) }
+fn flagged(batch: [Reading]) -> List<Graded> {
+  claim every pipe in batch {
+    if pipe.graded().flag != :ok { result.has(pipe.graded()) }
   }
 
   claim every row in result {
-    row.flag != :ok and any pipe in measured { row == pipe.graded(minimum) }
+    row.flag != :ok and any pipe in batch { row == pipe.graded() }
   }
 
-  measured.map(pipe => pipe.graded(minimum)).filter(pipe => pipe.flag != :ok)
+  batch.map(pipe => pipe.graded()).filter(pipe => pipe.flag != :ok)
 }
 
 // A spreadsheet would turn a code such as 007 or 3-4 into a number or a date, unless it's `:words`.

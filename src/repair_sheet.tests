@@ -1,4 +1,5 @@
-import server/scenarios { TestClient }
+import tasks
+import server/scenarios { TestClient, set_peer, wait }
 import ./main { with_server }
 import ./manholes { record_manhole }
 import ./people { joined }
@@ -35,6 +36,35 @@ test "the spreadsheet follows a corrected invert and a new minimum" {
     _ = sue.patch("/manholes/D", `{"invert_mm":250}`)
     _ = sue.put("/minimum-grade", `{"permille":2}`)
     expect sheet_for(sue)[1..] == ["P4|flat|1.0000||||50000|D|250|E|200"]
+  })
+}
+
+test "a download goes by the minimum and the measurements of one moment" {
+  with_server(() => {
+    sue = signed_in("sue")
+    record_manhole(sue, "A", 300)
+    record_manhole(sue, "B", 0)
+    record_pipe(sue, between("P1", "A", "B"))
+
+    // The pipe meets the minimum at every moment, but its new slope is below the old minimum. A
+    // slow database draws the download out, so that the two changes can come between any of its
+    // steps.
+    for half_seconds in 0..16 {
+      set_peer("sql", :slow(1s))
+      (sheet, _) = tasks.all(
+        () => sheet_for(sue),
+        () => {
+          wait(250ms + 500ms * half_seconds)
+          set_peer("sql", :ok)
+          expect sue.put("/minimum-grade", `{"permille":2}`).status() == 200
+          expect sue.patch("/manholes/A", `{"invert_mm":150}`).status() == 200
+        },
+      )
+
+      expect sheet.size == 1 and sheet[0].starts_with("code|flag|")
+      expect sue.patch("/manholes/A", `{"invert_mm":300}`).status() == 200
+      expect sue.put("/minimum-grade", `{"permille":5}`).status() == 200
+    }
   })
 }
 

@@ -27,26 +27,61 @@ fn Reading.graded(self) -> Graded { @measured.graded(@minimum) }
 
 fn download(_: Analyst, request: Request) -> Response {
   // Reading in batches lets other requests have their turns, and keeps only the flagged pipes.
-  var rows = List<Graded>()
+  var flagged = Flagged {}
   db.each_batch("select * from {readings()} order by code", (batch: List<Reading>) => {
-    rows.append(flagged(batch))
+    flagged.add(batch)
   })
 
-  rows.sort_by_int(pipe => pipe.slope_permille.units)
+  rows = flagged.worst_first()
   sheets.download("flagged-pipes.csv", request.compute(() => sheet_of(rows)))
 }
 
-fn flagged(batch: [Reading]) -> List<Graded> {
-  claim every pipe in batch {
+// ## Which pipes are listed
+
+spec fn flagged_among(readings: [Reading]) -> [Graded] {
+  readings.map(pipe => pipe.graded()).filter(pipe => pipe.flag != :ok)
+}
+
+type Flagged { rows: List<Graded> = [], seen: ProofOnly<List<Reading>> = proof_only([]) }
+  claim @rows == flagged_among(@seen)
+
+fn Flagged.add(edit self, batch: [Reading]) {
+  claim @seen == old @seen + batch
+
+  @rows.append(batch.map(pipe => pipe.graded()).filter(pipe => pipe.flag != :ok))
+  @seen = proof_only(@seen + batch)
+}
+
+fn Flagged.worst_first(take self) -> List<Graded> {
+  spec seen = old @seen
+  claim is_permutation(result, flagged_among(seen))
+  claim every pipe in seen {
     if pipe.graded().flag != :ok { result.has(pipe.graded()) }
   }
 
   claim every row in result {
-    row.flag != :ok and any pipe in batch { row == pipe.graded() }
+    row.flag != :ok and any pipe in seen { row == pipe.graded() }
   }
 
-  batch.map(pipe => pipe.graded()).filter(pipe => pipe.flag != :ok)
+  // No pipe is sent for repair twice.
+  claim if seen.all_distinct(pipe => pipe.measured.pipe.code) {
+    result.all_distinct(row => row.pipe.value.code)
+  }
+
+  // The lowest slope comes first, and pipes that tie stay in the order that they were read.
+  claim result.sorted((a, b) => a.slope_permille < b.slope_permille)
+  claim keeps_ties(
+    result,
+    flagged_among(seen),
+    (a, b) => a.slope_permille.units < b.slope_permille.units,
+  )
+
+  var rows = take @rows
+  rows.sort_by_int(pipe => pipe.slope_permille.units)
+  rows
 }
+
+// ## How they're written
 
 // A spreadsheet would turn a code such as 007 or 3-4 into a number or a date, unless it's `:words`.
 table Column           | format: csv.ColumnFormat {

@@ -2,8 +2,9 @@
 """Runs the built program on a city's network, in the shape that costs it most.
 
 The manholes form one long line, so a total near the end has nearly all of them upstream. A bypass
-around every manhole makes branches rejoin all the way down, every pipe is flagged, and the first
-thousand manholes are a loop. The areas, codes and names are as large as allowed.
+around every manhole makes branches rejoin all the way down, every pipe is flagged until the
+minimum is lowered, and the first thousand manholes are a loop. The areas, codes and names are as
+large as allowed.
 """
 import csv
 import io
@@ -13,6 +14,7 @@ import subprocess
 import time
 import urllib.parse
 import urllib.request
+from fractions import Fraction
 
 MANHOLES = 100_000
 PIPES = 2 * MANHOLES - 2
@@ -21,10 +23,10 @@ AREA = 1_000_000_000
 headers = {"content-type": "application/json"}
 
 
-def call(path, body=None):
+def call(path, body=None, method=None):
     started = time.monotonic()
     data = None if body is None else json.dumps(body).encode()
-    request = urllib.request.Request(os.environ["URL"] + path, data, headers)
+    request = urllib.request.Request(os.environ["URL"] + path, data, headers, method=method)
     with urllib.request.urlopen(request, timeout=60) as reply:
         text = reply.read().decode("utf-8-sig")
     if (seconds := time.monotonic() - started) > 0.1:
@@ -54,7 +56,7 @@ def fill_database():
         analyze manhole;
         insert into pipe
           select pg_temp.code('P' || step, n), pg_temp.code('MH', n), pg_temp.code('MH', n + step),
-            50000, 300, repeat('c', 100), repeat('c', 100),
+            30000 + n % 40 * 1000, 300, repeat('c', 100), repeat('c', 100),
             rpad('Street ' || n / 10, 100, '.'), rpad('street ' || n / 10, 100, '.')
           from generate_series(1, 2) step, generate_series(1, {MANHOLES} - step) n;
         insert into pipe (code, upstream, downstream, length_mm)
@@ -80,8 +82,32 @@ def check_routes():
     assert len(worst) == 500 and worst[0]["code"] == "BACK" and worst[0]["slope_permille"] == -999
     assert len(get("/pipes", filter='street starts_with "STREET 77." and flag = "flat"')["items"]) == 20
 
-    rows = list(csv.DictReader(io.StringIO(call("/flagged.csv"))))
-    assert len(rows) == PIPES and rows[0]["code"] == "BACK" and rows[0]["flag"] == "reverse"
+
+def check_sheet(minimum):
+    """Compares the whole spreadsheet with the pipes that fill_database added, and returns its size."""
+    slopes = {"BACK": Fraction(-999)}
+    for fall in (1, 2):
+        for n in range(1, MANHOLES - fall + 1):
+            slopes[f"P{fall}-{n:037}"] = Fraction(fall * 1000, 30000 + n % 40 * 1000)
+    expected = sorted(
+        (int(slope * 10_000), code, "reverse" if slope < 0 else "flat")
+        for code, slope in slopes.items() if slope < minimum)
+
+    rows = csv.DictReader(io.StringIO(call("/flagged.csv")))
+    assert [(Fraction(row["slope_permille"]) * 10_000, row["code"], row["flag"]) for row in rows] == expected
+    return len(expected)
+
+
+def check_sheets():
+    assert check_sheet(5) == PIPES
+
+    # Some bypasses now pass, and some of those are at exactly the minimum.
+    call("/minimum-grade", {"permille": 0.04}, "PUT")
+    assert PIPES // 2 < check_sheet(Fraction("0.04")) < PIPES * 3 // 4
+
+    # Nearly every batch that's read now has nothing flagged in it.
+    call("/minimum-grade", {"permille": 0}, "PUT")
+    assert check_sheet(0) == 1
 
 
 login = {"email": "sue@example.com", "password": "a long password"}
@@ -97,6 +123,7 @@ try:
     fill_database()
     headers["authorization"] = "Bearer " + json.loads(call("/login", login))["token"]
     check_routes()
+    check_sheets()
 finally:
     server.terminate()
     server.wait()

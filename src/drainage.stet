@@ -9,7 +9,7 @@ pub type Area = Int where 0 <= it <= 1_000_000_000  // square metres
 pub data Link { from: Int, to: Int }
 
 // Whether water can get from one manhole to another through at most `steps` pipes.
-spec fn drains_within(links: [Link], from: Int, to: Int, steps: Int) -> Bool {
+pub spec fn drains_within(links: [Link], from: Int, to: Int, steps: Int) -> Bool {
   decreases steps
 
   from == to
@@ -18,15 +18,15 @@ spec fn drains_within(links: [Link], from: Int, to: Int, steps: Int) -> Bool {
     })
 }
 
-spec data Steps { count: Int }
+pub spec data Steps { count: Int }
 
 // Whether `from` is `to`, or is upstream of it.
-spec fn drains_to(links: [Link], from: Int, to: Int) -> Bool {
+pub spec fn drains_to(links: [Link], from: Int, to: Int) -> Bool {
   any steps: Steps { drains_within(links, from, to, steps.count) }
 }
 
 // Whether water that leaves a manhole can come back to it.
-spec fn is_on_loop(links: [Link], manhole: Int) -> Bool {
+pub spec fn is_on_loop(links: [Link], manhole: Int) -> Bool {
   any link in links { link.from == manhole and drains_to(links, link.to, manhole) }
 }
 
@@ -42,8 +42,13 @@ pub type Network {
     every from in @inflows.successors(to) { @links.has(Link { from, to }) }
   }
 
-// Returns none if a link names a manhole that has no area.
+// Returns none if a link names a manhole that has no area, or the network is too large for a Graph.
 pub fn Network.of(take areas: List<Area>, take links: List<Link>) -> Network? {
+  spec count = (old areas).size
+  claim (result is not none)
+    == (count <= 1 << 30
+      and (old links).size <= 1 << 30
+      and every link in old links { 0 <= link.from < count and 0 <= link.to < count })
   claim if result is some(network) { network.areas == old areas and network.links == old links }
 
   inflows = try Graph.from_edges(areas.size, links.map(link => (link.to, link.from)))

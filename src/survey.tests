@@ -1,0 +1,20 @@
+// Each manhole's code is a letter, and each pipe is named by its ends, so AB runs from A to B.
+pub fn survey_of(manholes: [(Str, Area)], pipes: [Str]) -> Survey {
+  Survey {
+    manholes: manholes.map(((code, area_m2)) => Node { code, area_m2 }),
+    pipes: pipes.map(code => Edge { code, upstream: code[..1], downstream: code[1..] }),
+  }
+}
+
+test "totals go by the codes, whatever order the manholes are in" {
+  recorded = survey_of([("C", 100), ("A", 1), ("B", 10)], ["BC", "AB"])
+  shown = recorded.catchments(["B", "C", "A"]) else panic("the survey is sound")
+  expect shown.map(catchment => catchment.accumulated_area_m2) == [11, 111, 1]
+}
+
+test "there are no totals if a code is repeated, or names no manhole" {
+  expect survey_of([("A", 1), ("A", 10)], []).catchments(["A"]) is none
+  expect survey_of([("A", 1)], ["AB"]).catchments(["A"]) is none
+  expect survey_of([("A", 1)], []).catchments(["B"]) is none
+  expect survey_of([], []).catchments([]) is not none
+}

@@ -4,6 +4,8 @@ must only panic explicitly
 
 import graph { Graph }
 
+part loop_search
+
 pub type Area = Int where 0 <= it <= 1_000_000_000  // square metres
 
 pub data Link { from: Int, to: Int }
@@ -33,13 +35,19 @@ pub spec fn is_on_loop(links: [Link], manhole: Int) -> Bool {
 pub type Network {
   pub readonly areas: List<Area>,
   pub readonly links: List<Link>,
-  inflows: Graph,  // It leads from each manhole to those whose pipes enter it.
+  inflows: Graph,   // It leads from each manhole to those whose pipes enter it.
+  outflows: Graph,  // It leads the other way.
 }
   claim @inflows.node_count == @areas.size
   claim every link in @links { 0 <= link.from < @areas.size and 0 <= link.to < @areas.size }
   claim every link in @links { @inflows.successors(link.to).has(u32(link.from)) }
   claim every to in 0..@areas.size {
     every from in @inflows.successors(to) { @links.has(Link { from, to }) }
+  }
+  claim @outflows.node_count == @areas.size
+  claim every link in @links { @outflows.successors(link.from).has(u32(link.to)) }
+  claim every from in 0..@areas.size {
+    every to in @outflows.successors(from) { @links.has(Link { from, to }) }
   }
 
 // Returns none if a link names a manhole that has no area, or the network is too large for a Graph.
@@ -52,7 +60,8 @@ pub fn Network.of(take areas: List<Area>, take links: List<Link>) -> Network? {
   claim if result is some(network) { network.areas == old areas and network.links == old links }
 
   inflows = try Graph.from_edges(areas.size, links.map(link => (link.to, link.from)))
-  Network { areas, links, inflows }
+  outflows = try Graph.from_edges(areas.size, links.map(link => (link.from, link.to)))
+  Network { areas, links, inflows, outflows }
 }
 
 // Returns none for a manhole that's on a loop.
@@ -100,10 +109,6 @@ fn Network.catchment_of(self, manhole: Size) -> List<Bool> {
 
   is_upstream
 }
-
-// Gives each manhole that's on a loop a number, which it shares with the others that water can
-// reach from it and come back from. So loops that touch count as one.
-pub fn Network.loop_numbers(self) -> List<Int?> { @inflows.cycles() }
 
 // ## Lemmas
 

@@ -8,7 +8,7 @@ import server/owned
 import server/verbs { Verbs }
 import ./access
 import ./fields { Code }
-import ./survey { Catchment, Edge, Node, Survey }
+import ./survey { Catchment, Edge, Loop, Node, Survey }
 
 // These aren't `query` routes, so that they give their connection back before they compute.
 pub fn add_routes(edit router: http.Router<Text>) {
@@ -77,29 +77,13 @@ fn unsound() -> never {
 
 // ## Loops
 
-data Loop { manholes: List<Text> = [], pipes: List<Text> = [] }
 data Loops is Json { items: List<Loop> }
 
-fn loops_in(recorded: Survey) -> List<Loop> {
-  network = (recorded.numbered() else unsound()).network
-  loop_numbers = network.loop_numbers()
-  var loops = Map<Int, Loop>()
-  for at, manhole in recorded.manholes {
-    if loop_numbers[at] is some(number) {
-      loops.get_or_insert(number, Loop {}).manholes.push(manhole.code)
-    }
-  }
-
-  for at, link in network.links {
-    if loop_numbers[link.from] is some(number) and loop_numbers[link.to] == number {
-      loops.get_or_insert(number, Loop {}).pipes.push(recorded.pipes[at].code)
-    }
-  }
-
-  loops.values()
-}
-
 fn list_loops(_: SignedIn<Text>, request: Request) -> Loops {
+  claim if succeeds {
+    any load(_) returned recorded { recorded.is_report(result.items) }
+  }
+
   recorded = db.snapshot(tx => load(edit tx))
-  Loops { items: request.compute(() => loops_in(recorded)) }
+  Loops { items: request.compute(() => recorded.loops() else unsound()) }
 }

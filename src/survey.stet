@@ -6,6 +6,8 @@ import json { Json }
 import sql { Row }
 import ./drainage { Area, Link, Network, Steps, drains_to, drains_within }
 
+part loop_report
+
 pub data Node { code: Text, area_m2: Area }
 pub Node is Row { keyed_by = ["code"] }
 pub data Edge is Row { code: Text, upstream: Text, downstream: Text }

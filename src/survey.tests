@@ -1,5 +1,5 @@
 // Each manhole's code is a letter, and each pipe is named by its ends, so AB runs from A to B.
-pub fn survey_of(manholes: [(Str, Area)], pipes: [Str]) -> Survey {
+fn survey_of(manholes: [(Str, Area)], pipes: [Str]) -> Survey {
   Survey {
     manholes: manholes.map(((code, area_m2)) => Node { code, area_m2 }),
     pipes: pipes.map(code => Edge { code, upstream: code[..1], downstream: code[1..] }),
@@ -17,4 +17,14 @@ test "there are no totals if a code is repeated, or names no manhole" {
   expect survey_of([("A", 1)], ["AB"]).catchments(["A"]) is none
   expect survey_of([("A", 1)], []).catchments(["B"]) is none
   expect survey_of([], []).catchments([]) is not none
+}
+
+test "loops that share a manhole are one, and a pipe between two loops is in neither" {
+  manholes: [(Str, Area)] = [("A", 1), ("B", 1), ("C", 1), ("D", 1), ("E", 1), ("F", 1)]
+  recorded = survey_of(manholes, ["FA", "AF", "FC", "CF", "CD", "DB", "BD", "BE"])
+  expect recorded.loops() is some(loops)
+    and loops == [
+      Loop { manholes: ["A", "C", "F"], pipes: ["FA", "AF", "FC", "CF"] },
+      Loop { manholes: ["B", "D"], pipes: ["DB", "BD"] },
+    ]
 }

@@ -1,12 +1,13 @@
+import fake_net
 import random
 import server/scenarios { Reply, TestClient }
+import server/test_db
+import ./database
 import ./main { with_server }
 import ./manholes { record_manhole }
 import ./people { joined }
 import ./pipes { Pipe, between, record_pipe }
 import ./sign_in { signed_in }
-
-with scenarios
 
 // Four pipes, whose slopes are 10, 2, -1 and 5 per thousand.
 pub fn record_town(client: TestClient) {
@@ -46,7 +47,7 @@ fn find(client: TestClient, filter: Str, rest: Str = "") -> Reply {
   client.get("/pipes?filter={filter.percent_encode()}{rest}")
 }
 
-test "an engineer searches by grade, diameter, material or street" {
+test "an engineer searches by grade, diameter, material or street" with scenarios {
   with_server(() => {
     record_town(signed_in("sue"))
     ed = joined("ed", :engineer)
@@ -67,7 +68,7 @@ test "an engineer searches by grade, diameter, material or street" {
   })
 }
 
-test "a search finds a pipe by its corrected street" {
+test "a search finds a pipe by its corrected street" with scenarios {
   with_server(() => {
     sue = signed_in("sue")
     record_town(sue)
@@ -77,7 +78,7 @@ test "a search finds a pipe by its corrected street" {
   })
 }
 
-test "results are sorted, and come a page at a time" {
+test "results are sorted, and come a page at a time" with scenarios {
   with_server(() => {
     sue = signed_in("sue")
     record_town(sue)
@@ -87,7 +88,7 @@ test "results are sorted, and come a page at a time" {
   })
 }
 
-test "a search that makes no sense is refused" {
+test "a search that makes no sense is refused" with scenarios {
   with_server(() => {
     sue = signed_in("sue")
     for filter in ["slope_permille <", "colour = 1", `diameter_mm = "wide"`, "street = \"\u{0}\""] {
@@ -98,7 +99,7 @@ test "a search that makes no sense is refused" {
   })
 }
 
-test "a search goes by the same slope and flag as a reply shows" {
+test "a search goes by the same slope and flag as a reply shows" with scenarios {
   with_server(() => {
     sue = signed_in("sue")
     var cases: List<(Int, Int)> = [
@@ -120,6 +121,68 @@ test "a search goes by the same slope and flag as a reply shows" {
       shown = sue.get("/pipes/P{i}")
       same = "slope_permille = {shown.json_at("slope_permille")} and flag = {shown.json_at("flag")}"
       expect codes_in(find(sue, "code = 'P{i}' and {same}")) == "P{i}"
+    }
+  })
+}
+
+test "a search by flag follows the minimum grade, even if it was saved before that changed"
+    with scenarios {
+  with_server(() => {
+    sue = signed_in("sue")
+    record_town(sue)
+    saved = sue.post("/searches", `{"name":"Flat","filter":"flag = 'flat'"}`).int_at("id")
+    for (minimum, flat, ok) in [
+      ("5.0001", "P2 P4", "P1"),
+      ("2", "", "P1 P2 P4"),
+      ("2.0001", "P2", "P1 P4"),
+      ("1000", "P1 P2 P4", ""),
+      ("0", "", "P1 P2 P4"),
+    ] {
+      expect sue.put("/minimum-grade", "\{\"permille\":{minimum}}").status() == 200
+      for (flag, codes) in [("flat", flat), ("ok", ok), ("reverse", "P3")] {
+        found = find(sue, "flag = '{flag}'")
+        expect codes_in(found) == codes
+        for i in 0..found.int_at("items.size") { expect found.text_at("items.{i}.flag") == flag }
+      }
+
+      expect codes_in(sue.get("/searches/{saved}/pipes")) == flat
+    }
+  })
+}
+
+// A pipe of each length runs each way between every two manholes. The numbers include the ends of
+// their ranges, and give slopes that are at, just under and just over the minimums below.
+const grid: Sql = """
+  insert into manhole
+    select 'M' || n, 10000000, invert, 0
+    from unnest(array[-10000000, -249, -1, 0, 0, 1, 100, 250, 7919, 9999999, 10000000])
+      with ordinality inverts (invert, n);
+  insert into pipe (code, upstream, downstream, length_mm)
+    select above.code || below.code || '.' || length, above.code, below.code, length
+    from manhole above, manhole below,
+      unnest(array[1, 3, 7, 1000, 29999, 30000, 49999, 50000, 50001, 5000001, 9999999, 10000000]) length
+    where above.code <> below.code
+  """
+
+fn database_with_grid() -> test_db.Stored {
+  test_db.new(database.Migrations.steps + [db.step("grid", grid)])
+}
+
+test "the rules in SQL agree with the proved ones, for 1,320 pipes at each of 12 minimums"
+    with fake_net.Network = test_db.network(),
+      Net = fake_net.FakeNet {},
+      test_db.TestDb = database_with_grid() {
+  minimums: [Minimum] = [
+    0, 0.0001, 0.0002, 0.02, 2, 3.3333, 3.3334, 4.9999, 5, 5.0001, 999.9999, 1000,
+  ]
+  test_db.connect(connection => with db.Pool = db.new_pool(), db.Db = connection {
+    for minimum in minimums {
+      rows = db.all<Searchable>("select * from {searchable(minimum)}")
+      expect rows.size == 1320 and rows.any(row => row.slope_permille == minimum)
+      for row in rows {
+        proved = row.measured.graded(minimum)
+        expect (row.slope_permille, row.flag[..]) == (proved.slope_permille, proved.flag.name)
+      }
     }
   })
 }

@@ -1,4 +1,5 @@
-import server/scenarios { Reply, TestClient }
+import tasks
+import server/scenarios { Reply, TestClient, set_peer, wait }
 import ./main { with_server }
 import ./manholes { record_manhole }
 import ./pipes { between, record_pipe }
@@ -48,6 +49,27 @@ test "totals follow a corrected area or pipe, and not the inverts" {
     _ = sue.patch("/manholes/A", `{"area_m2":2,"invert_mm":-500}`)
     _ = sue.patch("/pipes/BC", `{"downstream":"E"}`)
     expect totals_in(sue.get("/catchments")) == "2 12 100 1000 10012"
+  })
+}
+
+test "a total is of the network at one moment, while a crew is changing it" {
+  with_network(["AB"], sue => {
+    // A slow database draws the request out, so that the changes can come between any of its steps.
+    for half_seconds in 0..16 {
+      set_peer("sql", :slow(1s))
+      (reply, _) = tasks.all(
+        () => sue.get("/catchments/B"),
+        () => {
+          wait(250ms + 500ms * half_seconds)
+          set_peer("sql", :ok)
+          record_manhole(sue, "F", 0, 100_000)
+          record_pipe(sue, between("FA", "F", "A"))
+        },
+      )
+
+      expect reply.int_at("accumulated_area_m2") is 11 | 100_011
+      expect sue.delete("/pipes/FA").status() == 204 and sue.delete("/manholes/F").status() == 204
+    }
   })
 }
 

@@ -10,7 +10,7 @@ import ./sign_in { signed_in }
 with scenarios
 
 // Returns each row's cells, joined by bars.
-fn sheet_for(client: TestClient) -> List<Text> {
+pub fn sheet_for(client: TestClient) -> List<Text> {
   csv.rows(client.get("/flagged.csv").body.trim_prefix("\u{feff}"), ',').map(row => row.join("|"))
 }
 

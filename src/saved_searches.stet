@@ -29,11 +29,19 @@ fn run_search(analyst: Analyst, edit tx: Tx, id: Int, paging: Paging) -> Page<Gr
   search.results(edit tx, Search { filter: saved.filter, sort: saved.sort }, paging.page())
 }
 
+// An id from the table's counter would tell how many searches other people have saved. Six bytes
+// are few enough for any JSON reader to keep exactly.
+fn new_id() -> Int {
+  var id = 0
+  for byte in Random.bytes(6) { id = id * 256 + byte }
+  id
+}
+
 fn save_search(analyst: Analyst, edit tx: Tx, new: NewSearch) -> Created<Saved> {
   search.validate(edit tx, Search { filter: new.filter, sort: new.sort })
   saved = tx.execute_one<Saved>("""
-    insert into {access.searches_of(analyst)} (name, filter, sort)
-    values ({new.name}, {new.filter}, {new.sort})
+    insert into {access.searches_of(analyst)} (id, name, filter, sort)
+    values ({new_id()}, {new.name}, {new.filter}, {new.sort})
     on conflict (member_id, name) do nothing returning *
     """)
   Created(saved else fail error.conflict("You have a search of that name.", code: "name_taken"))

@@ -1,6 +1,9 @@
 import server/scenarios { Reply, TestClient }
+import server/two_worlds
 import ./main { with_server }
+import ./manholes { record_manhole }
 import ./people { joined }
+import ./pipes { between, record_pipe }
 import ./search { codes_in, record_town }
 import ./sign_in { signed_in }
 
@@ -34,6 +37,26 @@ test "a saved search is its engineer's own" {
     expect post_search(ed, "All", "").status() == 409
       and post_search(sue, "All", "").status() == 201
     expect post_search(joined("ann", :surveyor), "All", "").status() == 403
+  })
+}
+
+test "not even a supervisor can tell that an engineer has saved a search" {
+  set_time_limit(5m)
+  two_worlds.run(with_server, worlds => {
+    (sue, ed) = (signed_in("sue"), joined("ed", :engineer))
+    _ = worlds.secretly(
+      owner: ed,
+      outsiders: [sue],
+      () => post_search(ed, "Clay", `material = "clay"`, "-code"),
+    )
+
+    expect post_search(sue, "Clay", "").status() == 201
+
+    // The test can't make up these writes by itself.
+    for code in ["A", "B", "C"] { record_manhole(sue, code, 0) }
+    record_pipe(sue, between("AB", "A", "B"))
+    expect sue.delete("/manholes/C").status() == 204
+    worlds.also_get(["/searches?limit=1"])
   })
 }
 

@@ -64,13 +64,20 @@ pub fn measured() -> sql.Rows<Measured> {
     """
 }
 
-pub data Graded is Json {
-  pipe: Flat<Pipe>,
-  upstream_invert_mm: Elevation,
-  downstream_invert_mm: Elevation,
-  slope_permille: Slope,
-  flag: Flag,
+pub type Graded {
+  pub readonly pipe: Flat<Pipe>,
+  pub readonly upstream_invert_mm: Elevation,
+  pub readonly downstream_invert_mm: Elevation,
+  pub readonly slope_permille: Slope,
+  pub readonly flag: Flag,
 }
+  // Whichever route shows a pipe, its slope and a reverse flag agree with the inverts beside them.
+  claim @slope_permille.units
+    == (@upstream_invert_mm - @downstream_invert_mm) * 1000 * 10_000 / @pipe.value.length_mm
+  claim @slope_permille.units.sign() == (@upstream_invert_mm - @downstream_invert_mm).sign()
+  claim (@flag == :reverse) == (@downstream_invert_mm > @upstream_invert_mm)
+
+pub Graded is Json
 
 pub fn Measured.graded(self, minimum: Minimum) -> Graded {
   // The rules hold of what's shown, so they also catch inverts that are passed the wrong way round.

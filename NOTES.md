@@ -11,7 +11,7 @@
 2. A pipe is flagged as reverse exactly when its downstream invert is higher than its upstream one. Any other is flagged as flat exactly when it's flatter than the minimum grade.
 3. A manhole's accumulated area is its own plus that of every manhole upstream of it, each counted once even where branches rejoin.
 4. A loop is reported, and no area is accumulated around it.
-5. The repair spreadsheet has every flagged pipe and no other, by the latest measurements.
+5. The repair spreadsheet has every flagged pipe, once, and no other, by the measurements and the minimum grade of the moment that it's downloaded.
 6. Apart from the first supervisor, only people whom a supervisor has invited get in, and only with a password that they chose by a code mailed to them.
 
 ## Other rules
@@ -24,9 +24,10 @@
 - A manhole can't be removed while it has pipes.
 - A pipe that closes a loop is accepted, and the loop is then reported. Loops that share a manhole are reported as one.
 - Any surveyor may correct or remove what another recorded. Engineers can't change the survey.
-- A saved search is private, even from supervisors, and its name is unique among its owner's.
+- A saved search is private, even from supervisors, and its name is unique among its owner's. Its id is random, so that it tells nothing of other people's searches.
 - The spreadsheet is CSV. A cell that a spreadsheet would run as a formula, or a code or name that it would turn into a number, begins with `'`.
 - A mailed code works once. An invitation's lasts a week, and a forgotten password's an hour. While a code is unused, asking for another within ten minutes sends nothing.
+- Someone who has lost their invitation can ask for a new code, which lasts a week again. Once it has expired, only a supervisor can invite them again. A new code ends the one before it.
 - Inviting someone again before they've chosen a password ends their old code, and sets their role anew. An invitation outlasts its supervisor, so disable the person to withdraw it.
 - A password has at least 8 characters and can't be a well-known one. Choosing one signs that person out everywhere, and a session otherwise lasts 30 days.
 - Only the first supervisor can change, disable or invite again another supervisor, and nobody can do that to the first.

@@ -50,6 +50,8 @@ pub proof fn every_missing_total_is_explained(survey: Survey, loops: [Loop], sho
 // ## Making the report
 
 pub fn Survey.loops(self) -> List<Loop>? {
+  // The exception is the library's own test that each edge leads to a node.
+  claim never panics except [graph.Graph.checked]
   claim (result is not none) == @is_sound()
   claim if result is some(loops) { @is_report(loops) }
 

@@ -26,6 +26,10 @@ fn readings() -> sql.Rows<Reading> {
 fn Reading.graded(self) -> Graded { @measured.graded(@minimum) }
 
 fn download(_: Analyst, request: Request) -> Response {
+  claim before sheet_of(written) {
+    last Flagged.worst_first(_) returned listed and identical(listed, written)
+  }
+
   // Reading in batches lets other requests have their turns, and keeps only the flagged pipes.
   var flagged = Flagged {}
   db.each_batch("select * from {readings()} order by code", (batch: List<Reading>) => {

@@ -2,6 +2,7 @@
 // here go by the recorded codes, areas and pipes, so they also cover the numbering for the graph.
 must only panic explicitly
 
+import graph
 import json { Json }
 import sql { Row }
 import ./drainage { Area, Link, Network, Steps, drains_to, drains_within }
@@ -72,6 +73,7 @@ pub spec fn Survey.is_right(self, shown: Catchment) -> Bool {
 // ## Catchments
 
 pub fn Survey.catchments(self, codes: [Text]) -> List<Catchment>? {
+  claim never panics
   claim (result is not none) == (@is_sound() and every code in codes { @has_manhole(code) })
   claim if result is some(shown) {
     shown.size == codes.size

@@ -167,12 +167,6 @@ proof fn numbers_fit(survey: Survey, network: Network, numbers: [Int?]) {
   claim survey.are_loop_numbers(numbers)
 
   prove every a in 0..numbers.size {
-    drainage.is_on_loop(network.links, a) == survey.is_on_loop(survey.manholes[a].code)
-  } by {
-    same_loops(survey, network, a)
-  }
-
-  prove every a in 0..numbers.size {
     every b in 0..numbers.size {
       drains_to(network.links, a, b)
         == survey.flows_to(survey.manholes[a].code, survey.manholes[b].code)

@@ -97,7 +97,6 @@ fn Survey.catchment(self, network: Network, number: Size) -> Catchment {
 
   manhole = @manholes[number]
   total = network.accumulated_area(number)
-  proof same_loops(self, network, number)
   proof same_area(self, network, number)
   Catchment {
     code: manhole.code,
@@ -187,19 +186,6 @@ proof fn same_flow(survey: Survey, network: Network, from: Int, to: Int) {
       == survey.flows_within(survey.manholes[from].code, survey.manholes[to].code, steps.count)
   } by {
     same_steps(survey, network, from, to, steps.count)
-  }
-}
-
-proof fn same_loops(survey: Survey, network: Network, number: Int) {
-  require survey.is_numbered_as(network), 0 <= number < survey.manholes.size
-  claim drainage.is_on_loop(network.links, number)
-    == survey.is_on_loop(survey.manholes[number].code)
-
-  prove every at in 0..survey.pipes.size {
-    drains_to(network.links, network.links[at].to, number)
-      == survey.flows_to(survey.pipes[at].downstream, survey.manholes[number].code)
-  } by {
-    same_flow(survey, network, network.links[at].to, number)
   }
 }
 

@@ -87,6 +87,7 @@ spec fn Survey.pipes_numbered(
     .map(at => @pipes[at].code)
 }
 
+// Whether `loops` has the first so many manholes and pipes, each under the number of its loop.
 spec fn Survey.are_by_number(
   self,
   links: [Link],
@@ -176,6 +177,7 @@ proof fn numbers_fit(survey: Survey, network: Network, numbers: [Int?]) {
   }
 }
 
+// The manholes and pipes that have one number are a whole loop.
 proof fn makes_whole_loop(
   survey: Survey,
   network: Network,
@@ -221,6 +223,7 @@ proof fn makes_whole_loop(
   )
 }
 
+// Picking items by their places gives the same list as picking them by an equivalent test.
 proof fn picks_the_same<T: Exact, R: Exact>(
   items: [T],
   by_place: fn(Int) -> Bool,

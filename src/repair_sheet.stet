@@ -46,6 +46,7 @@ spec fn flagged_among(readings: [Reading]) -> [Graded] {
   readings.map(pipe => pipe.graded()).filter(pipe => pipe.flag != :ok)
 }
 
+// The flagged pipes among those that have been read. Only proofs keep the others.
 type Flagged { rows: List<Graded> = [], seen: ProofOnly<List<Reading>> = proof_only([]) }
   claim @rows == flagged_among(@seen)
 

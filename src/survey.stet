@@ -20,7 +20,7 @@ pub spec fn Survey.has_manhole(self, code: Str) -> Bool {
   any manhole in @manholes { manhole.code == code }
 }
 
-// The database's keys keep a survey sound. Only its size is left to chance.
+// Whether it fits in a Graph, and each code names one manhole, which the database's keys ensure.
 pub spec fn Survey.is_sound(self) -> Bool {
   @manholes.size <= 1 << 30
     and @pipes.size <= 1 << 30
@@ -58,6 +58,7 @@ pub spec fn Survey.area_through(self, code: Str) -> Int {
 pub data Catchment { code: Text, area_m2: Area, accumulated_area_m2: Int?, is_on_loop: Bool }
 pub Catchment is Json { writes_null = true }
 
+// Whether this has a manhole's own area, and its total unless it's on a loop.
 pub spec fn Survey.is_right(self, shown: Catchment) -> Bool {
   (any manhole in @manholes {
     manhole.code == shown.code and manhole.area_m2 == shown.area_m2
@@ -157,6 +158,7 @@ pub fn Survey.numbered(self) -> Numbered? {
 }
 
 // ## Lemmas
+// Water flows between two codes exactly when it drains between their numbers.
 
 proof fn same_steps(survey: Survey, network: Network, from: Int, to: Int, steps: Int) {
   require survey.is_numbered_as(network)

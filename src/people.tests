@@ -1,8 +1,10 @@
+import tasks
 import server/scenarios {
   Reply, TestClient, anonymous, checkpoint, consistently, day, kill, move_clock, set_peer, start,
   wait,
 }
 import ./main { with_server }
+import ./manholes { record_manhole }
 import ./sign_in { ask_for_code, choose_password, mailed_code, signed_in, try_login }
 
 with scenarios
@@ -168,5 +170,22 @@ test "the first supervisor can demote the others, and nobody can shut her out" {
     expect sue.patch(path_of("sam"), `{"role":"surveyor"}`).status() == 204
     expect sam.get("/people").status() == 403
     expect sam.patch(path_of("sam"), `{"role":"supervisor"}`).status() == 403
+  })
+}
+
+test "a surveyor who's made an engineer can't finish a correction that they'd begun to send" {
+  with_server(() => {
+    (sue, ann, path) = (signed_in("sue"), joined("ann", :surveyor), path_of("ann"))
+    record_manhole(ann, "A", 100)
+    (correction, _) = tasks.all(
+      () => ann.with_slow_body(20s).patch("/manholes/A", `{"invert_mm":0}`),
+      () => {
+        wait(5s)
+        expect sue.patch(path, `{"role":"engineer"}`).status() == 204
+      },
+    )
+
+    expect correction.status() == 403
+    expect sue.get("/manholes/A").int_at("invert_mm") == 100
   })
 }

@@ -5,6 +5,7 @@ import server/scenarios {
 }
 import ./main { with_server }
 import ./manholes { record_manhole }
+import ./pipes { between, record_pipe }
 import ./sign_in { ask_for_code, choose_password, mailed_code, signed_in, try_login }
 
 with scenarios
@@ -187,5 +188,62 @@ test "a surveyor who's made an engineer can't finish a correction that they'd be
 
     expect correction.status() == 403
     expect sue.get("/manholes/A").int_at("invert_mm") == 100
+  })
+}
+
+// Each write to the department's data, with the roles that README.md allows to make it.
+data Write { method: Text, path: Text, body: Text, roles: List<Role> }
+
+fn writes() -> List<Write> {
+  crews: List<Role> = [:surveyor, :supervisor]
+  manhole = `{"code":"D","rim_mm":0,"invert_mm":0,"area_m2":0}`
+  listed: [(Str, Str, Str, [Role])] = [
+    ("POST", "/manholes", manhole, crews),
+    ("PATCH", "/manholes/A", `{"area_m2":1}`, crews),
+    ("DELETE", "/manholes/C", "\{}", crews),
+    ("POST", "/pipes", `{"code":"P3","upstream":"A","downstream":"B","length_mm":1}`, crews),
+    ("PATCH", "/pipes/P1", `{"length_mm":1}`, crews),
+    ("DELETE", "/pipes/P2", "\{}", crews),
+    ("POST", "/searches", `{"name":"All","filter":""}`, [:engineer, :supervisor]),
+    ("PUT", "/minimum-grade", `{"permille":1}`, [:supervisor]),
+    ("POST", "/people", `{"email":"bo@example.com","role":"surveyor"}`, [:supervisor]),
+  ]
+
+  listed.map(((method, path, body, roles)) => Write { method, path, body, roles })
+}
+
+test "a write that's under way when its sender's access changes is only saved if they still may" {
+  set_time_limit(2m)
+  (before, after, is_disabled) = (each(Role.all), each(Role.all), each(false, true))
+
+  // Once a body has taken long, the library turns away a caller who has lost access with 503.
+  (sending, refusals) = each((2s, [401, 403]), (20s, [403, 503]))
+  with_server(() => {
+    (sue, ann, path) = (signed_in("sue"), joined("ann", before), path_of("ann"))
+    for code in ["A", "B", "C"] { record_manhole(sue, code, 0) }
+    for code in ["P1", "P2"] { record_pipe(sue, between(code, "A", "B")) }
+
+    (slow, sent) = (ann.with_slow_body(sending), writes())
+    (statuses, _) = tasks.all(
+      () => tasks.map_index(
+        sent.size,
+        i => slow.call(sent[i].method, sent[i].path, sent[i].body).status(),
+      ),
+      () => {
+        wait(1s)
+        change = json.encode(AccessChange { role: after, is_disabled })
+        expect sue.patch(path, change).status() == 204
+      },
+    )
+
+    // A fall in rank also rejects the writes that the new role could have made.
+    for i, write in sent {
+      may = write.roles.has(before) and write.roles.has(after) and not is_disabled
+      if may and after.rank >= before.rank {
+        expect 200 <= statuses[i] < 300
+      } else {
+        expect refusals.has(Int(statuses[i]))
+      }
+    }
   })
 }

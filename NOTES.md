@@ -24,6 +24,7 @@
 - A manhole can't be removed while it has pipes.
 - A pipe that closes a loop is accepted, and the loop is then reported. Loops that share a manhole are reported as one.
 - Any surveyor may correct or remove what another recorded. Engineers can't change the survey.
+- A write is refused if its sender loses the right to it while it's still being sent.
 - A saved search is private, even from supervisors, and its name is unique among its owner's. Its id is random, so that it tells nothing of other people's searches.
 - The spreadsheet is CSV. A cell that a spreadsheet would run as a formula, or a code or name that it would turn into a number, begins with `'`.
 - A mailed code works once. An invitation's lasts a week, and a forgotten password's an hour. While a code is unused, asking for another within ten minutes sends nothing.

@@ -2,7 +2,8 @@
 import error
 import json { Json }
 import sql
-import server/http { SignedIn, Staff }
+import server/http { Request, SignedIn, Staff }
+import server/members_sql
 import server/tables
 import server/verbs
 
@@ -33,10 +34,23 @@ pub check Recorder {}
 
 pub Recorder is verbs.Caller<Text> {
   checks = ["not an engineer"]
+
   fn admit(take by: SignedIn<Text>, _given: (), edit _tx: verbs.NoDatabase) -> Recorder {
-    if role_of(by.role) is not :surveyor | :supervisor { fail error.forbidden() }
+    check_may_record(by.role)
     Recorder {}
   }
+
+  // `by.role` was read before the body arrived, which takes as long as its sender likes. The
+  // library notices a rank that has fallen since then, but a surveyor who becomes an engineer
+  // rises.
+  fn enter(by: SignedIn<Text>, _request: Request) {
+    member = members_sql.get(by.id) else fail error.forbidden()
+    check_may_record(member.role)
+  }
+}
+
+fn check_may_record(rank: Int) {
+  if role_of(rank) is not :surveyor | :supervisor { fail error.forbidden() }
 }
 
 // An engineer or a supervisor.

@@ -77,3 +77,12 @@ test "a spreadsheet won't run what a crew typed, or take a code for a number" {
     expect sheet_for(sue)[1..] == [`'007|flat|0.0000|'=1+1|6", clay||50000|A|-20|B|-20`]
   })
 }
+
+test "a spreadsheet won't take a code for a date" {
+  with_server(() => {
+    sue = signed_in("sue")
+    for code in ["SEP-1", "MAR12"] { record_manhole(sue, code, 0) }
+    record_pipe(sue, between("DEC-12", "SEP-1", "MAR12"))
+    expect sheet_for(sue)[1..] == ["'DEC-12|flat|0.0000||||50000|'SEP-1|0|'MAR12|0"]
+  })
+}

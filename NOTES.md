@@ -26,7 +26,7 @@
 - Any surveyor may correct or remove what another recorded. Engineers can't change the survey.
 - A write is refused if its sender loses the right to it while it's still being sent.
 - A saved search is private, even from supervisors, and its name is unique among its owner's. Its id is random, so that it tells nothing of other people's searches.
-- The spreadsheet is CSV. A cell that a spreadsheet would run as a formula, or a code or name that it would turn into a number, begins with `'`.
+- The spreadsheet is CSV. A cell that a spreadsheet would run as a formula, or a code or name that it would turn into a number or a date, such as 007 or SEP-1, begins with `'`. Months are only known by their English names.
 - A mailed code works once. An invitation's lasts a week, and a forgotten password's an hour. While a code is unused, asking for another within ten minutes sends nothing.
 - Someone who has lost their invitation can ask for a new code, which lasts a week again. Once it has expired, only a supervisor can invite them again. A new code ends the one before it.
 - Inviting someone again before they've chosen a password ends their old code, and sets their role anew. An invitation outlasts its supervisor, so disable the person to withdraw it.

@@ -120,9 +120,42 @@ fn Column.cell(self, graded: Graded) -> Text {
   }
 }
 
+// `:words` leaves a date that has letters, such as SEP-1. `:codes` marks it, but it marks MH-101
+// too, so it's kept for the cells that need it.
+fn Column.format_of(self, cell: Str) -> csv.ColumnFormat {
+  if @format == :words and has_only_date_words(cell) { :codes } else { @format }
+}
+
+const between_words = ascii_set_where(c => c is not 'a'..='z' | 'A'..='Z')
+
+const months: List<Text> = [
+  "january", "february", "march", "april", "may", "june", "july", "august", "september", "october",
+  "november", "december",
+]
+
+// Whether it has words, and each could be part of a date or a time in English.
+fn has_only_date_words(text: Str) -> Bool {
+  var has_words = false
+  for typed in text.split_in(between_words) {
+    if typed.is_empty() { continue }
+    word = typed.lower_ascii()
+    is_month = word.size >= 3 and months.any(month => month.starts_with(word))
+    is_time = (word == "am" or word == "pm") and text[0].is_digit()
+    if not is_month and not is_time { return false }
+    has_words = true
+  }
+
+  has_words and text.is_ascii()
+}
+
 fn sheet_of(rows: [Graded]) -> csv.Writer {
-  var sheet = csv.Writer.for_people(',', Column.all.map(column => column.format))
+  var sheet = csv.Writer.for_people(',')
   sheet.write_row(Column.all.map(column => Text(column.name)))
-  for row in rows { sheet.write_row(Column.all.map(column => column.cell(row))) }
+  for row in rows {
+    cells = Column.all.map(column => column.cell(row))
+    formats = Column.all.map(column => column.format_of(cells[Int(column)]))
+    sheet.write_row_with_nulls(cells, nulls: [], kinds: formats)
+  }
+
   sheet
 }

@@ -78,6 +78,17 @@ test "a search finds a pipe by its corrected street" with scenarios {
   })
 }
 
+test "a search for a whole word doesn't find it inside another" with scenarios {
+  with_server(() => {
+    sue = signed_in("sue")
+    record_town(sue)
+    _ = sue.patch("/pipes/P2", `{"street":"Oakland Road"}`)
+    _ = sue.patch("/pipes/P3", `{"street":"East Road"}`)
+    expect codes_in(find(sue, `street starts_with "Oak "`)) == "P1"
+    expect codes_in(find(sue, `not street contains " St"`)) == "P2 P3 P4"
+  })
+}
+
 test "results are sorted, and come a page at a time" with scenarios {
   with_server(() => {
     sue = signed_in("sue")

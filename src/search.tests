@@ -89,6 +89,55 @@ test "a search for a whole word doesn't find it inside another" with scenarios {
   })
 }
 
+// Each text of up to three of these characters.
+fn short_texts(characters: [Str]) -> List<Text> {
+  var texts: List<Text> = [""]
+  for _ in 0..3 {
+    texts = [Text("")] + texts.flat_map(text => characters.map(last => Text("{text}{last}")))
+  }
+
+  texts
+}
+
+test "a search by any short text finds what a plain comparison of the names does" with scenarios {
+  set_time_limit(2m)
+  with_server(() => {
+    sue = signed_in("sue")
+    for code in ["A", "B"] { record_manhole(sue, code, 0) }
+    names = short_texts(["É", " "]).filter(name => not name.is_blank())
+    for i, name in names {
+      record_pipe(sue, Pipe {
+        ..between("P{i.zero_pad(2)}", "A", "B"),
+        street: name,
+        material: name,
+      })
+    }
+
+    for field in ["street", "material"] {
+      for text in short_texts(["é", " "]) {
+        conditions: [Text] = [
+          "{field} contains '{text}'",
+          "{field} starts_with '{text}'",
+          "{field} = '{text}'",
+          "not ({field} in ('{text}') or '{text}' < {field})",
+        ]
+
+        for which, condition in conditions {
+          var codes = List<Text>()
+          for i, typed in names {
+            (name, whole) = (unicode.lower(typed.trim()), text.trim())
+            if [name.contains(text), name.starts_with(text), name == whole, name < whole][which] {
+              codes.push("P{i.zero_pad(2)}")
+            }
+          }
+
+          expect (condition, codes_in(find(sue, condition))) == (condition, codes.join(" "))
+        }
+      }
+    }
+  })
+}
+
 test "results are sorted, and come a page at a time" with scenarios {
   with_server(() => {
     sue = signed_in("sue")

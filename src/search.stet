@@ -1,5 +1,5 @@
 // Searching pipes by a filter, such as `slope_permille < 2 and material = "clay"`.
-import filters { Value }
+import filters { Filter, Value }
 import sql { Row }
 import unicode
 import server/db { Page, PageRequest, Tx }
@@ -33,12 +33,13 @@ pub fn results(edit tx: Tx, search: Search, wanted: PageRequest) -> Page<Graded>
 pub fn validate(edit tx: Tx, search: Search) { _ = query(search, minimum_grade.current(edit tx)) }
 
 fn query(search: Search, minimum: Minimum) -> Query {
-  filter = if search.filter.is_blank() {
+  var filter = if search.filter.is_blank() {
     filters.everything()
   } else {
     filters.parse(search.filter)
   }
 
+  trim_whole_texts(edit filter)
   db_query.build("pipes", filter, filters.parse_sort(search.sort), _ => {
     db_query.table(searchable(minimum), fields(), rule: filters.everything(), key: ["code"])
   })
@@ -79,8 +80,8 @@ fn fields() -> List<FieldOf<Searchable>> {
     column("downstream", :text),
     column("length_mm", :int),
     column("diameter_mm", :int),
-    column<Searchable>("material", :text).compared_by(column("material_key", :text), name_key),
-    column<Searchable>("street", :text).compared_by(column("street_key", :text), name_key),
+    column<Searchable>("material", :text).compared_by(column("material_key", :text), untrimmed_key),
+    column<Searchable>("street", :text).compared_by(column("street_key", :text), untrimmed_key),
     column("upstream_invert_mm", :int),
     column("downstream_invert_mm", :int),
     column("slope_permille", :decimal),
@@ -88,6 +89,32 @@ fn fields() -> List<FieldOf<Searchable>> {
   ]
 }
 
-fn name_key(value: Value) -> Value {
-  if value is :text(name) { :text(unicode.name_key(name)) } else { value }
+// ## Spaces
+// A stored key has no spaces at its ends, so they're dropped from a text that's compared with all
+// of one. They count in a text that's looked for inside one, or "Oak " would find Oakland Road.
+
+// The dots keep the text's ends from being trimmed.
+fn untrimmed_key(value: Value) -> Value {
+  :text(name) = value else return value
+  :text(unicode.name_key(".{name}.").trim_prefix(".").trim_suffix("."))
+}
+
+expect untrimmed_key(:text(". ST.")).is_same_as(:text(". st."))
+
+fn trim_whole_texts(edit filter: Filter) {
+  match edit filter {
+    :all_of(parts) | :any_of(parts) | :none_of(parts) => for edit part in parts {
+      trim_whole_texts(edit part)
+    }
+    :compare(_, :contains | :starts_with | :like, _) | :is_null(_) | :exists(_, _) => {}
+    :compare(left, _, right) => {
+      if edit left is :value(value) { trim(edit value) }
+      if edit right is :value(value) { trim(edit value) }
+    }
+    :one_of(_, values) => for edit value in values { trim(edit value) }
+  }
+}
+
+fn trim(edit value: Value) {
+  if value is :text(text) { value = :text(unicode.trim(text)) }
 }

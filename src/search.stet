@@ -101,6 +101,7 @@ fn untrimmed_key(value: Value) -> Value {
 
 expect untrimmed_key(:text(". ST.")).is_same_as(:text(". st."))
 
+// allow(may-not-terminate): it walks a tree, which `filters.parse` keeps to 100 levels.
 fn trim_whole_texts(edit filter: Filter) {
   match edit filter {
     :all_of(parts) | :any_of(parts) | :none_of(parts) => for edit part in parts {

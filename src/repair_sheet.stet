@@ -23,7 +23,16 @@ fn readings() -> sql.Rows<Reading> {
   "select *, (select permille from {access.minimum_grade()}) as minimum from {pipes.measured()}"
 }
 
-fn Reading.graded(self) -> Graded { @measured.graded(@minimum) }
+fn Reading.graded(self) -> Graded {
+  // The claims below go by this function, so these tie them to what was read.
+  claim result.pipe.value == @measured.pipe
+  claim result.upstream_invert_mm == @measured.upstream_invert_mm
+  claim result.downstream_invert_mm == @measured.downstream_invert_mm
+  spec fall = @measured.upstream_invert_mm - @measured.downstream_invert_mm
+  claim (result.flag != :ok) == (fall * 1000 * 10_000 < @minimum.units * @measured.pipe.length_mm)
+
+  @measured.graded(@minimum)
+}
 
 fn download(_: Analyst, request: Request) -> Response {
   claim before sheet_of(written) {

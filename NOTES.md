@@ -1,13 +1,8 @@
 # Notes
 
 ## Open questions about the spec
-- **What is the minimum grade?** The spec gives no number. It's one value for the whole town, 5‰ until a supervisor changes it. Many design codes vary it by diameter, and this doesn't.
-- **What does "no area is accumulated around a loop" leave for the manholes near one?** A manhole on a loop has no total at all. One below a loop still totals every manhole upstream of it, the loop's included, each once. If the loop is a recording mistake, that total may change when it's mended.
-- **Does a pipe have inverts of its own?** Crews record one invert for each manhole, so a pipe takes those of its two manholes. A pipe that enters a drop manhole above the floor looks steeper than it is.
-- **Which way does area drain through a reverse pipe?** The way that the crew recorded it, from the upstream manhole to the downstream one, whatever the inverts say.
-- **Should an invitation end for good after a week?** Anyone who knows the address can ask for a new code before then, which ends the old code and starts another week, with no limit. Each code goes only to that mailbox. The alternative is that only a supervisor can send another.
-- **Should disabling a supervisor withdraw their invitations?** It doesn't, so one who invited a second address of their own can come back as a supervisor. Check `GET /people` when one leaves. The alternative is to withdraw them, or to let only the first supervisor appoint others.
-- **What happens when the first supervisor leaves?** Nobody can disable them, not even another who's added by a new `SUPERVISOR_EMAIL`. Their account can only be taken over through their mailbox. The alternative is that the address in the settings outranks any earlier one.
+- **Who is the head if `SUPERVISOR_EMAIL` hasn't settled one since the upgrade?** Nothing changes, so the first supervisor keeps her powers, and `is_head` is true for her. If several were added, that's so for each of them, until a start names one.
+- **Should the service start with no supervisor at all?** If the database has nobody yet and the settings' supervisor can't be added, as with a short password, it says why and exits. Once there are people, it logs why and goes on serving.
 - **Should a search for a flag that doesn't exist be refused?** Flags and codes are compared exactly, so `flag = "Reverse"` and `code = "p-1"` find nothing, with no error. The alternative is a 400, or to match them in any case.
 
 ## Rules that must always hold
@@ -16,24 +11,34 @@
 3. A manhole's accumulated area is its own plus that of every manhole upstream of it, each counted once even where branches rejoin.
 4. A loop is reported, and no area is accumulated around it.
 5. The repair spreadsheet has every flagged pipe, once, and no other, by the measurements and the minimum grade of the moment that it's downloaded.
-6. Apart from the first supervisor, only people whom a supervisor has invited get in, and only with a password that they chose by a code mailed to them.
+6. Apart from those whom the settings add, only people whom a supervisor has invited get in, and only with a password that they chose by a code mailed to them.
+7. Once a head supervisor has been settled there's exactly one, and no request can disable, demote or replace them.
+8. Nobody becomes a supervisor except by the head or the settings.
 
 ## Other rules
 - A manhole's or a pipe's code is 1 to 40 capitals, digits, `-`, `_` or `.`, and begins with a capital or a digit. It can't be changed. Recording one again gets 409, so a repeated request never adds a second row.
 - Elevations are whole millimetres within 10 km of the datum, and an invert can't be above its rim.
 - A pipe is 1 mm to 10 km long, and 1 mm to 100 m across. A manhole's own area is 0 to 1,000 km², in whole square metres.
 - A street, a material or a search's name is 1 to 100 characters, with no ASCII line break, tab or other control character.
+- A pipe takes the inverts of its two manholes, so one that enters a drop manhole above the floor looks steeper than it is. That stands until the owner asks otherwise.
+- There's one minimum grade for the whole town, which is 5‰ until a supervisor changes it. That stands too until the owner asks otherwise.
 - The minimum grade is 0 to 1,000‰, with up to four decimal places. A pipe at exactly the minimum isn't flagged. A level pipe is flat, unless the minimum is 0.
 - A pipe joins two different manholes that are already recorded. Several pipes may join the same two.
 - A manhole can't be removed while it has pipes.
 - A pipe that closes a loop is accepted, and the loop is then reported. Loops that share a manhole are reported as one.
+- A manhole on a loop has no total. One below a loop totals every manhole upstream of it, the loop's included, each once.
+- Area drains the way that a pipe was recorded, from its upstream manhole to its downstream one, whatever the inverts say.
 - Any surveyor may correct or remove what another recorded. Engineers can't change the survey.
 - A write is refused if its sender loses the right to it while it's still being sent.
 - A pipe with no recorded diameter, material or street fails each comparison with it, so `!=` and `not` find that pipe.
 - A saved search is private, even from supervisors, and its name is unique among its owner's. Its id is random, so that it tells nothing of other people's searches.
 - The spreadsheet is CSV. A cell that a spreadsheet would run as a formula, or a code or name that it would turn into a number or a date, such as 007 or SEP-1, begins with `'`. Months are only known by their English names.
 - A mailed code works once. An invitation's lasts a week, and a forgotten password's an hour. While a code is unused, asking for another within ten minutes sends nothing.
-- Someone who has lost their invitation can ask for a new code, which lasts a week again. Once it has expired, only a supervisor can invite them again. A new code ends the one before it.
+- Anyone who knows an invited address can ask for a new code, as often as they like. It goes only to that mailbox, and lasts a week again. Once it has expired, only a supervisor can invite them again. A new code ends the one before it.
 - Inviting someone again before they've chosen a password ends their old code, and sets their role anew. An invitation outlasts its supervisor, so disable the person to withdraw it.
 - A password has at least 8 characters and can't be a well-known one. Choosing one signs that person out everywhere, and a session otherwise lasts 30 days.
-- Only the first supervisor can change, disable or invite again another supervisor, and nobody can do that to the first.
+- Only the head can change, disable or invite again another supervisor.
+- Only the head can invite someone as a supervisor, or change a role to supervisor. Any other supervisor gets 403, nothing in that request takes effect, and no mail goes out.
+- The head is settled at each start. A new `SUPERVISOR_EMAIL` is added as the head. If it's the address, in any case, of someone active, they become the head and keep their own password. Every earlier head or first supervisor is then an ordinary supervisor at once, in the sessions that they already have too.
+- The head doesn't change if `SUPERVISOR_EMAIL` is unset. Nor does it if that names someone who's disabled, still invited or can't be added, and the log then says why.
+- A person's `invited_by` is the address of the supervisor who last invited them, and asking for a new code doesn't change it. It's null if the settings added them, or if their last invitation was before the service recorded this.

@@ -246,3 +246,33 @@ test "the rules in SQL agree with the proved ones, for 1,320 pipes at each of 12
     }
   })
 }
+
+// ## Flags and codes
+
+// P-1 is reverse, P-2 is flat and P-3 is ok.
+pub fn record_one_of_each_flag(client: TestClient) {
+  for i, invert in [10_150, 10_175, 10_170, 9670] { record_manhole(client, "MH-{i + 1}", invert) }
+  for n in 1..=3 {
+    record_pipe(client, between("P-{n}", "MH-{n}", "MH-{n + 1}"))
+  }
+}
+
+test "a filter's flags and codes match in any case, and a path's code doesn't" with scenarios {
+  with_server(() => {
+    sue = signed_in("sue")
+    record_one_of_each_flag(sue)
+    for (filter, codes) in [
+      (`flag = "Reverse"`, "P-1"),
+      (`flag != "OK"`, "P-1 P-2"),
+      (`flag in ("FLAT", " ok ")`, "P-2 P-3"),
+      (`code = "p-1"`, "P-1"),
+      (`code < "p-2"`, "P-1"),
+      (`upstream in ("mh-2", "Mh-3")`, "P-2 P-3"),
+      (`code = "p-9"`, ""),
+    ] {
+      expect (filter, codes_in(find(sue, filter))) == (filter, codes)
+    }
+
+    expect sue.get("/pipes/p-1").status() == 404
+  })
+}

@@ -276,3 +276,90 @@ test "a filter's flags and codes match in any case, and a path's code doesn't" w
     expect sue.get("/pipes/p-1").status() == 404
   })
 }
+
+// One side of a comparison: a field, or else a text in quotes.
+fn side_of(pipe: Map<Text, Text>, side: Str) -> Text { pipe.get(side) else side.trim_chars("'") }
+
+// Whether a pipe passes a comparison. Codes are in order as they're recorded, in capitals, where
+// '_' comes after the letters. Flags and streets are in order as they are in lower case.
+fn passes(pipe: Map<Text, Text>, left: Str, comparison: Str, right: Str) -> Bool {
+  var a = side_of(pipe, left).upper_ascii(), b = side_of(pipe, right).upper_ascii()
+  if [left, right].any(side => side is "flag" | "street") {
+    (a, b) = (a.lower_ascii(), b.lower_ascii())
+  }
+
+  match comparison {
+    "=" | "in" => a == b
+    "!=" | "not in" => a != b
+    "<" => a < b
+    "<=" => a <= b
+    ">" => a > b
+    ">=" => a >= b
+    "contains" => a.contains(b)
+    else => a.starts_with(b)
+  }
+}
+
+// Records pipes whose codes, flags and streets spell the same few words. Returns each one's fields,
+// in order of code.
+fn record_lookalikes(client: TestClient) -> List<Map<Text, Text>> {
+  for (code, invert) in [("FLAT", 1000), ("OK", 999), ("O_K", 0)] {
+    record_manhole(client, code, invert)
+  }
+
+  listed: [(Text, Text, Text, Text, Text)] = [
+    ("FLAT", "FLAT", "OK", "flat", "Ok"),
+    ("OAK", "OK", "FLAT", "reverse", "oak"),
+    ("OK", "OK", "O_K", "ok", "OK"),
+    ("O_K", "FLAT", "O_K", "ok", "o_k"),
+    ("REVERSE", "O_K", "OK", "reverse", "Reverse"),
+  ]
+
+  listed.map(((code, upstream, downstream, flag, street)) => {
+    record_pipe(client, Pipe { ..between(code, upstream, downstream), street })
+    Map<Text, Text>.of_pairs([
+      ("code", code),
+      ("upstream", upstream),
+      ("downstream", downstream),
+      ("flag", flag),
+      ("street", street),
+    ])
+  })
+}
+
+test "every comparison of a flag or a code finds what a plain one does, whatever the case"
+    with scenarios {
+  set_time_limit(2m)
+  field = each("code", "upstream", "downstream", "flag")
+  with_server(() => {
+    sue = signed_in("sue")
+    recorded = record_lookalikes(sue)
+    expect codes_in(find(sue, "", "&sort=code")) == "FLAT OAK OK O_K REVERSE"
+
+    var texts: List<Str> = ["'ok'", "'OK'", "'oK'", "'Flat'", "'REVERSE'", "'reverse'"]
+    if field != "flag" { texts.extend(["'o_k'", "'O_K'", "'oak'", "'OaK'", "'o'"]) }
+
+    var conditions = List<(Str, Str, Str)>()
+    for other in texts + ["code", "upstream", "downstream", "flag", "street"] {
+      for comparison in ["=", "!=", "<", "<=", ">", ">=", "contains", "starts_with"] {
+        conditions.extend([(field, comparison, other), (other, comparison, field)])
+      }
+    }
+
+    for text in texts {
+      conditions.extend([(field, "in", text), (field, "not in", text)])
+    }
+
+    for (left, comparison, right) in conditions {
+      filter: Text = if comparison.ends_with("in") {
+        "{left} {comparison} ({right})"
+      } else {
+        "{left} {comparison} {right}"
+      }
+
+      passing = recorded.filter(pipe => passes(pipe, left, comparison, right))
+      expect (filter, codes_in(find(sue, filter)))
+        == (filter, passing.map(pipe => side_of(pipe, "code")).join(" "))
+    }
+  })
+}

@@ -3,7 +3,6 @@
 ## Open questions about the spec
 - **Who is the head if `SUPERVISOR_EMAIL` hasn't settled one since the upgrade?** Nothing changes, so the first supervisor keeps her powers, and `is_head` is true for her. If several were added, that's so for each of them, until a start names one.
 - **Should the service start with no supervisor at all?** If the database has nobody yet and the settings' supervisor can't be added, as with a short password, it says why and exits. Once there are people, it logs why and goes on serving.
-- **Should a search for a flag that doesn't exist be refused?** Flags and codes are compared exactly, so `flag = "Reverse"` and `code = "p-1"` find nothing, with no error. The alternative is a 400, or to match them in any case.
 
 ## Rules that must always hold
 1. A pipe's slope is its fall over its length in parts per thousand, and its sign always matches the difference between its inverts. A fall of one millimetre is never shown as level.
@@ -14,6 +13,7 @@
 6. Apart from those whom the settings add, only people whom a supervisor has invited get in, and only with a password that they chose by a code mailed to them.
 7. Once a head supervisor has been settled there's exactly one, and no request can disable, demote or replace them.
 8. Nobody becomes a supervisor except by the head or the settings.
+9. The case in which a filter spells a flag or a code never changes which pipes it finds.
 
 ## Other rules
 - A manhole's or a pipe's code is 1 to 40 capitals, digits, `-`, `_` or `.`, and begins with a capital or a digit. It can't be changed. Recording one again gets 409, so a repeated request never adds a second row.
@@ -31,6 +31,7 @@
 - Any surveyor may correct or remove what another recorded. Engineers can't change the survey.
 - A write is refused if its sender loses the right to it while it's still being sent.
 - A pipe with no recorded diameter, material or street fails each comparison with it, so `!=` and `not` find that pipe.
+- A filter's codes match in any case, but a code is recorded, and named in a route's path, in capitals. Codes are in the order of those capitals, so `_` comes after the letters.
 - A saved search is private, even from supervisors, and its name is unique among its owner's. Its id is random, so that it tells nothing of other people's searches.
 - The spreadsheet is CSV. A cell that a spreadsheet would run as a formula, or a code or name that it would turn into a number or a date, such as 007 or SEP-1, begins with `'`. Months are only known by their English names.
 - A mailed code works once. An invitation's lasts a week, and a forgotten password's an hour. While a code is unused, asking for another within ten minutes sends nothing.

@@ -1,5 +1,5 @@
 // Searching pipes by a filter, such as `slope_permille < 2 and material = "clay"`.
-import filters { Filter, Value }
+import filters { Filter, Operand, Value }
 import sql { Row }
 import unicode
 import server/db { Page, PageRequest, Tx }
@@ -39,7 +39,7 @@ fn query(search: Search, minimum: Minimum) -> Query {
     filters.parse(search.filter)
   }
 
-  trim_whole_texts(edit filter)
+  respell(edit filter)
   db_query.build("pipes", filter, filters.parse_sort(search.sort), _ => {
     db_query.table(searchable(minimum), fields(), rule: filters.everything(), key: ["code"])
   })
@@ -47,6 +47,9 @@ fn query(search: Search, minimum: Minimum) -> Query {
 
 data Searchable is Row {
   measured: Measured,
+  code_key: Text,
+  upstream_key: Text,
+  downstream_key: Text,
   material_key: Text?,
   street_key: Text?,
   slope_permille: Slope,
@@ -58,6 +61,7 @@ data Searchable is Row {
 fn searchable(minimum: Minimum) -> sql.Rows<Searchable> {
   """
     select *,
+      lower(code) as code_key, lower(upstream) as upstream_key, lower(downstream) as downstream_key,
       case
         when slope_permille < 0 then 'reverse'
         when slope_permille < {minimum} then 'flat'
@@ -85,13 +89,20 @@ fn fields() -> List<FieldOf<Searchable>> {
     column("upstream_invert_mm", :int),
     column("downstream_invert_mm", :int),
     column("slope_permille", :decimal),
-    column("flag", :text),
+    column<Searchable>("flag", :text).compared_by(column("flag", :text), untrimmed_key),
+    key_field("code", "code_key"),
+    key_field("upstream", "upstream_key"),
+    key_field("downstream", "downstream_key"),
   ]
 }
 
-// ## Spaces
+// ## Spaces and case
 // A stored key has no spaces at its ends, so they're dropped from a text that's compared with all
 // of one. They count in a text that's looked for inside one, or "Oak " would find Oakland Road.
+//
+// A key is in lower case, as a flag is. A code is compared and sorted in its own capitals, since
+// its key would have no index, and would put '_' before the letters. So a text is put in capitals
+// to meet a code, which only goes by its key to meet a street, a material or a flag.
 
 // The dots keep the text's ends from being trimmed.
 fn untrimmed_key(value: Value) -> Value {
@@ -101,21 +112,47 @@ fn untrimmed_key(value: Value) -> Value {
 
 expect untrimmed_key(:text(". ST.")).is_same_as(:text(". st."))
 
+fn key_name(field: Str) -> Text { "lower({field})" }
+
+fn key_field(field: Str, key: sql.ColumnOf<Searchable>) -> FieldOf<Searchable> {
+  column(key, :text, named: key_name(field)).compared_by(column(key, :text), untrimmed_key)
+}
+
+fn is_code(operand: Operand) -> Bool {
+  operand is :field(name) and name.text is "code" | "upstream" | "downstream"
+}
+
+fn has_key(operand: Operand) -> Bool {
+  operand is :field(name) and name.text is "street" | "material" | "flag"
+}
+
 // allow(may-not-terminate): it walks a tree, which `filters.parse` keeps to 100 levels.
-fn trim_whole_texts(edit filter: Filter) {
+fn respell(edit filter: Filter) {
   match edit filter {
     :all_of(parts) | :any_of(parts) | :none_of(parts) => for edit part in parts {
-      trim_whole_texts(edit part)
+      respell(edit part)
     }
-    :compare(_, :contains | :starts_with | :like, _) | :is_null(_) | :exists(_, _) => {}
-    :compare(left, _, right) => {
-      if edit left is :value(value) { trim(edit value) }
-      if edit right is :value(value) { trim(edit value) }
+    :is_null(_) | :exists(_, _) => {}
+    :compare(left, comparison, right) => {
+      is_whole = comparison is not :contains | :starts_with | :like
+      respell_side(edit left, right, is_whole)
+      respell_side(edit right, left, is_whole)
     }
-    :one_of(_, values) => for edit value in values { trim(edit value) }
+    :one_of(other, values) => for edit value in values {
+      respell_text(edit value, other, is_whole: true)
+    }
   }
 }
 
-fn trim(edit value: Value) {
-  if value is :text(text) { value = :text(unicode.trim(text)) }
+fn respell_side(edit side: Operand, other: Operand, is_whole: Bool) {
+  needs_key = is_code(side) and has_key(other)
+  match edit side {
+    :field(name) => if needs_key { name.text = key_name(name.text) }
+    :value(value) => respell_text(edit value, other, is_whole)
+  }
+}
+
+fn respell_text(edit value: Value, other: Operand, is_whole: Bool) {
+  if is_whole and value is :text(text) { value = :text(unicode.trim(text)) }
+  if is_code(other) and untrimmed_key(value) is :text(key) { value = :text(key.upper_ascii()) }
 }

@@ -281,10 +281,10 @@ test "a filter's flags and codes match in any case, and a path's code doesn't" w
 fn side_of(pipe: Map<Text, Text>, side: Str) -> Text { pipe.get(side) else side.trim_chars("'") }
 
 // Whether a pipe passes a comparison. Codes are in order as they're recorded, in capitals, where
-// '_' comes after the letters. Flags and streets are in order as they are in lower case.
+// '_' comes after the letters. Flags and names are in order as they are in lower case.
 fn passes(pipe: Map<Text, Text>, left: Str, comparison: Str, right: Str) -> Bool {
   var a = side_of(pipe, left).upper_ascii(), b = side_of(pipe, right).upper_ascii()
-  if [left, right].any(side => side is "flag" | "street") {
+  if [left, right].any(side => side is "flag" | "street" | "material") {
     (a, b) = (a.lower_ascii(), b.lower_ascii())
   }
 
@@ -300,7 +300,7 @@ fn passes(pipe: Map<Text, Text>, left: Str, comparison: Str, right: Str) -> Bool
   }
 }
 
-// Records pipes whose codes, flags and streets spell the same few words. Returns each one's fields,
+// Records pipes whose codes, flags and names spell the same few words. Returns each one's fields,
 // in order of code.
 fn record_lookalikes(client: TestClient) -> List<Map<Text, Text>> {
   for (code, invert) in [("FLAT", 1000), ("OK", 999), ("O_K", 0)] {
@@ -316,13 +316,14 @@ fn record_lookalikes(client: TestClient) -> List<Map<Text, Text>> {
   ]
 
   listed.map(((code, upstream, downstream, flag, street)) => {
-    record_pipe(client, Pipe { ..between(code, upstream, downstream), street })
+    record_pipe(client, Pipe { ..between(code, upstream, downstream), street, material: street })
     Map<Text, Text>.of_pairs([
       ("code", code),
       ("upstream", upstream),
       ("downstream", downstream),
       ("flag", flag),
       ("street", street),
+      ("material", street),
     ])
   })
 }
@@ -340,7 +341,7 @@ test "every comparison of a flag or a code finds what a plain one does, whatever
     if field != "flag" { texts.extend(["'o_k'", "'O_K'", "'oak'", "'OaK'", "'o'"]) }
 
     var conditions = List<(Str, Str, Str)>()
-    for other in texts + ["code", "upstream", "downstream", "flag", "street"] {
+    for other in texts + ["code", "upstream", "downstream", "flag", "street", "material"] {
       for comparison in ["=", "!=", "<", "<=", ">", ">=", "contains", "starts_with"] {
         conditions.extend([(field, comparison, other), (other, comparison, field)])
       }

@@ -2,6 +2,7 @@
 import json
 import keys { FakeKeys }
 import random
+import sql
 import server/db { Schema }
 import server/scenarios { TestClient }
 import server/test_db
@@ -18,9 +19,18 @@ pub fn with_server(scene: fn()) {
     "MAIL_FROM=survey@example.com",
   ]
 
-  // The test database accepts any client, so its password is empty.
-  with Keys, KeyChecks = FakeKeys.with_keys([("DATABASE_URL", "".bytes)]) {
+  with Keys, KeyChecks = database_key() {
     test_db.run(main, database.Migrations.steps, settings: settings, scene)
+  }
+}
+
+// The test database accepts any client, so its password is empty.
+fn database_key() -> FakeKeys { FakeKeys.with_keys([("DATABASE_URL", "".bytes)]) }
+
+// Goes round the routes, as to leave a row the way that an older build would have.
+pub fn change_rows(statement: sql.Statement) {
+  with Keys, KeyChecks = database_key(), db.Pool = db.new_pool(), db.Db = test_db.of_scene() {
+    _ = db.must_change(statement)
   }
 }
 

@@ -1,10 +1,10 @@
 import server/scenarios { Reply, TestClient }
 import server/two_worlds
-import ./main { with_server }
+import ./main { change_rows, with_server }
 import ./manholes { record_manhole }
 import ./people { joined }
 import ./pipes { between, record_pipe }
-import ./search { codes_in, record_town }
+import ./search { codes_in, expect_flags_named, record_town }
 import ./sign_in { signed_in }
 
 with scenarios
@@ -67,5 +67,17 @@ test "a search that couldn't be run isn't saved" {
     expect post_search(sue, "Bad", "", "colour").status() == 400
     expect post_search(sue, "Bad", "street = \"\u{0}\"").status() == 400
     expect sue.get("/searches").int_at("items.size") == 0
+  })
+}
+
+test "a search that was saved with an unknown flag can be listed and removed, but not run" {
+  with_server(() => {
+    sue = signed_in("sue")
+    id = post_search(sue, "Backwards", "").int_at("id")
+    filter = `flag = "reversed"`
+    change_rows("update saved_search set filter = {filter} where id = {id}")
+    expect sue.get("/searches").text_at("items.0.filter") == filter
+    expect_flags_named(sue.get("/searches/{id}/pipes"))
+    expect sue.delete("/searches/{id}").status() == 204
   })
 }

@@ -7,6 +7,7 @@ import ./main { with_server }
 import ./manholes { record_manhole }
 import ./people { joined }
 import ./pipes { Pipe, between, record_pipe }
+import ./saved_searches { post_search }
 import ./sign_in { signed_in }
 
 // Four pipes, whose slopes are 10, 2, -1 and 5 per thousand.
@@ -362,5 +363,28 @@ test "every comparison of a flag or a code finds what a plain one does, whatever
       expect (filter, codes_in(find(sue, filter)))
         == (filter, passing.map(pipe => side_of(pipe, "code")).join(" "))
     }
+  })
+}
+
+pub fn expect_flags_named(refusal: Reply) {
+  expect refusal.status() == 400
+  for flag in ["ok", "flat", "reverse"] { expect refusal.text_at("error").contains(flag) }
+}
+
+test "a search for a flag that doesn't exist is refused, and isn't saved" with scenarios {
+  with_server(() => {
+    sue = signed_in("sue")
+    record_one_of_each_flag(sue)
+    for filter in [
+      `flag = "reversed"`,
+      `flag in ("flat", "backwards")`,
+      `code = "P-1" or not flag != "okay"`,
+    ] {
+      expect_flags_named(find(sue, filter))
+      expect_flags_named(post_search(sue, "Bad", filter))
+    }
+
+    expect sue.get("/searches").int_at("items.size") == 0
+    expect codes_in(find(sue, `flag starts_with "rev"`)) == "P-1"
   })
 }

@@ -388,3 +388,45 @@ test "a search for a flag that doesn't exist is refused, and isn't saved" with s
     expect codes_in(find(sue, `flag starts_with "rev"`)) == "P-1"
   })
 }
+
+// Each way to put a condition inside up to two others, including those that never need its answer.
+fn nestings(condition: Str) -> List<Text> {
+  var all: List<Text> = [condition]
+  for _ in 0..2 {
+    all = [Text(condition)] + all.flat_map(inner => {
+      ["not (_)", "true or (_)", "(_) and code = 'X'"].map(outer => outer.replace("_", inner))
+    })
+  }
+
+  all
+}
+
+test "a filter is refused exactly when it asks whether a flag is a text that no flag is"
+    with scenarios {
+  set_time_limit(2m)
+  with_server(() => {
+    sue = signed_in("sue")
+    flags: List<Str> = ["ok", "FLAT", " Reverse "]
+    for text in flags + ["", "rev", "reversed", "o k", "ok,flat"] {
+      whether: [Text] = [
+        "flag = '{text}'",
+        "'{text}' = flag",
+        "flag != '{text}'",
+        "'{text}' != `flag`",
+        "flag in ('{text}')",
+        "flag not in ('ok', '{text}', 'flat')",
+      ]
+
+      for filter in whether.flat_map(condition => nestings(condition)) {
+        expect (filter, find(sue, filter).status())
+          == (filter, if flags.has(text) { 200 } else { 400 })
+      }
+
+      for comparison in ["<", "<=", ">", ">=", "contains", "starts_with", "like"] {
+        expect find(sue, "flag {comparison} '{text}'").status() == 200
+      }
+
+      expect find(sue, "flag = null or code = '{text}' or street in ('{text}')").status() == 200
+    }
+  })
+}

@@ -32,6 +32,7 @@
 - A write is refused if its sender loses the right to it while it's still being sent.
 - A pipe with no recorded diameter, material or street fails each comparison with it, so `!=` and `not` find that pipe.
 - A filter's codes match in any case, but a code is recorded, and named in a route's path, in capitals. Codes are in the order of those capitals, so `_` comes after the letters.
+- A search that names a flag that doesn't exist can't be saved. One that's already saved can be listed and removed, and running it gets 400.
 - A saved search is private, even from supervisors, and its name is unique among its owner's. Its id is random, so that it tells nothing of other people's searches.
 - The spreadsheet is CSV. A cell that a spreadsheet would run as a formula, or a code or name that it would turn into a number or a date, such as 007 or SEP-1, begins with `'`. Months are only known by their English names.
 - A mailed code works once. An invitation's lasts a week, and a forgotten password's an hour. While a code is unused, asking for another within ten minutes sends nothing.

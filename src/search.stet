@@ -1,5 +1,6 @@
 // Searching pipes by a filter, such as `slope_permille < 2 and material = "clay"`.
-import filters { Filter, Operand, Value }
+import error
+import filters { Comparison, Filter, Operand, Value }
 import sql { Row }
 import unicode
 import server/db { Page, PageRequest, Tx }
@@ -8,7 +9,7 @@ import server/http { SignedIn }
 import server/owned
 import server/verbs { Verbs }
 import ./access
-import ./grade { Minimum, Slope }
+import ./grade { Flag, Minimum, Slope }
 import ./minimum_grade
 import ./pipes { Graded, Measured }
 
@@ -134,25 +135,33 @@ fn respell(edit filter: Filter) {
     }
     :is_null(_) | :exists(_, _) => {}
     :compare(left, comparison, right) => {
-      is_whole = comparison is not :contains | :starts_with | :like
-      respell_side(edit left, right, is_whole)
-      respell_side(edit right, left, is_whole)
+      respell_side(edit left, comparison, right)
+      respell_side(edit right, comparison, left)
     }
-    :one_of(other, values) => for edit value in values {
-      respell_text(edit value, other, is_whole: true)
-    }
+    :one_of(other, values) => for edit value in values { respell_text(edit value, :equal, other) }
   }
 }
 
-fn respell_side(edit side: Operand, other: Operand, is_whole: Bool) {
+fn respell_side(edit side: Operand, comparison: Comparison, other: Operand) {
   needs_key = is_code(side) and has_key(other)
   match edit side {
     :field(name) => if needs_key { name.text = key_name(name.text) }
-    :value(value) => respell_text(edit value, other, is_whole)
+    :value(value) => respell_text(edit value, comparison, other)
   }
 }
 
-fn respell_text(edit value: Value, other: Operand, is_whole: Bool) {
-  if is_whole and value is :text(text) { value = :text(unicode.trim(text)) }
+fn respell_text(edit value: Value, comparison: Comparison, other: Operand) {
+  :text(text) = value else return
+  if comparison == :equal and other is :field(name) and name.text == "flag" { check_flag(text) }
+  if comparison is not :contains | :starts_with | :like { value = :text(unicode.trim(text)) }
   if is_code(other) and untrimmed_key(value) is :text(key) { value = :text(key.upper_ascii()) }
+}
+
+// A misspelled flag would find nothing, which reads as if no pipe had that fault.
+fn check_flag(text: Str) {
+  error.check(
+    Flag.from_name(unicode.name_key(text)) is not none,
+    "A flag is ok, flat or reverse.",
+    code: "unknown_flag",
+  )
 }

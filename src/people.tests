@@ -247,3 +247,34 @@ test "a write that's under way when its sender's access changes is only saved if
     }
   })
 }
+
+// ## Appointing supervisors
+
+// Everyone's address, role and status.
+fn roster(supervisor: TestClient) -> List<Text> {
+  listed = supervisor.get("/people")
+  List.filled_by(listed.int_at("items.size"), i => {
+    ["email", "role", "status"].map(field => listed.text_at("items.{i}.{field}")).join(" ")
+  })
+}
+
+test "an ordinary supervisor can't appoint another, and the rest of that request is dropped" {
+  with_server(() => {
+    (bob, invited) = (joined("bob", :supervisor), checkpoint())
+    cal = "/people/{invite_as(bob, "cal", :surveyor).text_at("id")}"
+    code = mailed_code("cal", invited)
+
+    since = checkpoint()
+    expect invite_as(bob, "dee", :supervisor).status() == 403
+    expect invite_as(bob, "cal", :supervisor).status() == 403
+    expect bob.patch(cal, `{"role":"supervisor","is_disabled":true}`).status() == 403
+    expect consistently(20s, () => since.outgoing_calls("MAIL").is_empty())
+    expect roster(bob) == [
+      "sue@example.com supervisor active",
+      "bob@example.com supervisor active",
+      "cal@example.com surveyor invited",
+    ]
+
+    expect choose_password(code, "cal's password").status() == 204
+  })
+}

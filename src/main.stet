@@ -24,6 +24,14 @@ import ./saved_searches
 import ./search
 import ./sign_in
 
+// Whichever route sets a role, it only makes a supervisor for the head, and never makes a head.
+claim before members.set_role(_, _, rank, _, _) inside db.change {
+  rank < Role.supervisor.rank
+    or (rank == Role.supervisor.rank
+      and last members.as_staff(caller) returned _
+      and caller.role >= access.first_supervisor_rank)
+}
+
 fn add_routes(edit router: http.Router<Text>) {
   // Whatever is added has a name that's unique, so a request that's sent again can't add it twice.
   router.ignore_idempotency_keys()

@@ -29,6 +29,13 @@ pub fn role_of(rank: Int) -> Role {
 expect Role.all.all(role => role_of(role.rank) == role)
 expect role_of(first_supervisor_rank) == :supervisor
 
+// Otherwise a supervisor could appoint a second address of their own, and come back by it.
+pub fn check_may_give(supervisor: Staff<Text>, role: Role) {
+  if role == :supervisor and supervisor.role < first_supervisor_rank {
+    fail error.forbidden("Only the head supervisor can appoint a supervisor.", code: "head_only")
+  }
+}
+
 // Someone who may change the survey: a surveyor or a supervisor.
 pub check Recorder {}
 

@@ -42,6 +42,7 @@ data Invitation is Json { email: Text, role: Role }
 
 // Inviting someone again, before they've chosen a password, mails them a new code.
 fn invite(supervisor: Staff<Text>, edit tx: Tx, sent: Invitation) -> Created<Person> {
+  access.check_may_give(supervisor, sent.role)
   member = password_reset.invite(edit tx, sent.email, members.as_staff(supervisor), accounts)
   members.set_role(edit tx, member.id, sent.role.rank, members.as_staff(supervisor), accounts)
   Created(person(Member { ..member, role: sent.role.rank }))
@@ -56,6 +57,8 @@ fn change_access(supervisor: Staff<Text>, edit tx: Tx, id: Str, change: AccessCh
     change.role is not none or change.is_disabled is not none,
     "Send role or is_disabled.",
   )
+  if change.role is some(role) { access.check_may_give(supervisor, role) }
+
   permission = members.as_staff(supervisor)
   if change.is_disabled == true { members.disable(edit tx, id, permission, accounts) }
   if change.is_disabled == false { members.enable(edit tx, id, permission, accounts) }

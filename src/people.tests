@@ -136,7 +136,7 @@ test "an invitation outlasts its supervisor, and disabling its person withdraws 
 test "only the first supervisor can change another, or invite them again" {
   with_server(() => {
     (sue, sam) = (signed_in("sue"), joined("sam", :supervisor))
-    path = "/people/{invite_as(sam, "sid", :supervisor).text_at("id")}"
+    path = "/people/{invite_as(sue, "sid", :supervisor).text_at("id")}"
     expect invite_as(sam, "sid", :surveyor).status() == 403
     expect sam.patch(path, `{"role":"surveyor"}`).status() == 403
     expect sam.patch(path, `{"is_disabled":true}`).status() == 403

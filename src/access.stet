@@ -97,6 +97,24 @@ Pipes is tables.Shared {
 pub fn pipes() -> sql.Rows<Pipes> { Pipes.rows().read_only() }
 pub fn pipes_for(_: Recorder) -> sql.Writable<Pipes, sql.Everyone> { Pipes.rows() }
 
+// Each person's latest invitation.
+pub type Invitations {}
+Invitations is tables.Shared { name = "invitation" }
+
+pub data Inviter is sql.Row { member_id: Text, email: Text }
+
+pub fn inviters() -> sql.Rows<Inviter> {
+  """
+    select invitation.member_id, supervisor.name as email
+    from {Invitations.rows()}
+    join {members_sql.member_names()} supervisor on supervisor.id = invitation.supervisor_id
+    """
+}
+
+pub fn invitations_for(_: Staff<Text>) -> sql.Writable<Invitations, sql.Everyone> {
+  Invitations.rows()
+}
+
 // A saved search is private to whoever saved it.
 pub type SavedSearches {}
 

@@ -72,5 +72,13 @@ pub Migrations is db.Schema {
           unique (member_id, name))
         """,
     ),
+    db.step(
+      "create_invitation",
+      """
+        create table invitation (
+          member_id text primary key references st_member on delete cascade,
+          supervisor_id text not null references st_member)
+        """,
+    ),
   ]
 }

@@ -7,7 +7,7 @@ import server/members { Member }
 import server/members_sql
 import server/password_reset
 import server/verbs { Verbs }
-import ./access { Role }
+import ./access { Inviter, Role }
 import ./database { accounts }
 
 // The library's `Staff` are the supervisors.
@@ -18,9 +18,17 @@ pub fn add_routes(edit router: http.Router<Text>) {
 }
 
 pub type Status = invited | active | disabled
-pub data Person is Json { id: Text, email: Text, role: Role, status: Status }
+pub data Person { id: Text, email: Text, role: Role, status: Status, invited_by: Text? }
+pub Person is Json { writes_null = true }
 
-pub fn person(member: Member) -> Person {
+pub fn person(edit tx: Tx, member: Member) -> Person {
+  Person.of(
+    member,
+    tx.one<Text>("select email from {access.inviters()} where member_id = {member.id}"),
+  )
+}
+
+fn Person.of(member: Member, invited_by: Text?) -> Person {
   status: Status = if member.disabled {
     :disabled
   } else if member.invited {
@@ -29,13 +37,23 @@ pub fn person(member: Member) -> Person {
     :active
   }
 
-  Person { id: member.id, email: member.name, role: access.role_of(member.role), status }
+  Person {
+    id: member.id,
+    email: member.name,
+    role: access.role_of(member.role),
+    status,
+    invited_by,
+  }
 }
 
 data People is Json { items: List<Person> }
 
 fn list_people(_: Staff<Text>) -> People {
-  People { items: members_sql.list().items.map(member => person(member)) }
+  // The people are read first, so that nobody is listed without the invitation that added them.
+  everyone = members_sql.list().items
+  inviters = db.all<Inviter>("select * from {access.inviters()}")
+  invited_by = Map.of(inviters, inviter => (inviter.member_id, inviter.email))
+  People { items: everyone.map(member => Person.of(member, invited_by.get(member.id))) }
 }
 
 data Invitation is Json { email: Text, role: Role }
@@ -45,7 +63,12 @@ fn invite(supervisor: Staff<Text>, edit tx: Tx, sent: Invitation) -> Created<Per
   access.check_may_give(supervisor, sent.role)
   member = password_reset.invite(edit tx, sent.email, members.as_staff(supervisor), accounts)
   members.set_role(edit tx, member.id, sent.role.rank, members.as_staff(supervisor), accounts)
-  Created(person(Member { ..member, role: sent.role.rank }))
+  tx.must_change("""
+    insert into {access.invitations_for(supervisor)} (member_id, supervisor_id)
+    values ({member.id}, {supervisor.id})
+    on conflict (member_id) do update set supervisor_id = excluded.supervisor_id
+    """)
+  Created(person(edit tx, Member { ..member, role: sent.role.rank }))
 }
 
 data AccessChange { role: Role?, is_disabled: Bool? }

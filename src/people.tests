@@ -3,7 +3,7 @@ import server/scenarios {
   Reply, TestClient, anonymous, checkpoint, consistently, day, kill, move_clock, set_peer, start,
   wait,
 }
-import ./main { with_server }
+import ./main { change_rows, with_server }
 import ./manholes { record_manhole }
 import ./pipes { between, record_pipe }
 import ./sign_in { ask_for_code, choose_password, mailed_code, signed_in, try_login }
@@ -248,13 +248,54 @@ test "a write that's under way when its sender's access changes is only saved if
   })
 }
 
+// ## Who invited whom
+
+// One field of each person, as JSON.
+pub fn field_of_each(supervisor: TestClient, field: Str) -> Text {
+  page = supervisor.get("/people")
+  List.filled_by(page.int_at("items.size"), i => page.json_at("items.{i}.{field}")).join(" ")
+}
+
+test "a person shows who last invited them, even once that supervisor is disabled" {
+  with_server(() => {
+    (sue, bob) = (signed_in("sue"), joined("bob", :supervisor))
+    for (supervisor, email) in [(sue, "sue@example.com"), (bob, "bob@example.com")] {
+      expect invite_as(supervisor, "cal", :surveyor).text_at("invited_by") == email
+    }
+
+    expect invite_as(bob, "bob", :surveyor).status() == 409
+    expect sue.patch(path_of("bob"), `{"is_disabled":true}`).status() == 204
+    wait(11m)
+    since = checkpoint()
+    expect ask_for_code("cal").status() == 202
+    expect choose_password(mailed_code("cal", since), "cal's password").status() == 204
+
+    cal = try_login("cal", "cal's password")
+    expect ["role", "status", "invited_by"].map(field => cal.text_at(field)).join(" ")
+      == "surveyor active bob@example.com"
+    expect try_login("sue", "sue's password").json_at("invited_by") == "null"
+    expect field_of_each(sue, "invited_by") == `null "sue@example.com" "bob@example.com"`
+  })
+}
+
+test "an invitation from before that was recorded shows nobody, until it's sent again" {
+  with_server(() => {
+    sue = signed_in("sue")
+    _ = invitation_from(sue, "cal", :surveyor)
+    change_rows("delete from invitation")
+    expect field_of_each(sue, "invited_by") == "null null"
+    _ = invitation_from(sue, "cal", :surveyor)
+    expect field_of_each(sue, "invited_by") == `null "sue@example.com"`
+  })
+}
+
 // ## Appointing supervisors
 
 // Everyone's address, role and status.
 fn roster(supervisor: TestClient) -> List<Text> {
-  listed = supervisor.get("/people")
-  List.filled_by(listed.int_at("items.size"), i => {
-    ["email", "role", "status"].map(field => listed.text_at("items.{i}.{field}")).join(" ")
+  page = supervisor.get("/people")
+  List.filled_by(page.int_at("items.size"), i => {
+    ["email", "role", "status"].map(field => page.text_at("items.{i}.{field}")).join(" ")
   })
 }
 

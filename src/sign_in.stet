@@ -23,8 +23,8 @@ data Credentials is Json { email: Text, password: Password }
 
 // The library adds the session's token to the reply.
 fn log_in(_: Anyone<NoLimit>, request: Request, sent: Credentials) -> Response {
-  members.log_in(request, members.Login(sent.email, sent.password), accounts, (_, member) => {
-    http.json(200, json.encode(people.person(member)))
+  members.log_in(request, members.Login(sent.email, sent.password), accounts, (tx, member) => {
+    http.json(200, json.encode(people.person(edit tx, member)))
   })
 }
 

@@ -22,6 +22,8 @@ pub Role is Json
 // others, so that somebody can disable a supervisor who has left.
 pub const first_supervisor_rank = 3
 
+pub fn is_head(rank: Int) -> Bool { rank >= first_supervisor_rank }
+
 pub fn role_of(rank: Int) -> Role {
   Role.all.last_where(role => role.rank <= rank) else panic("a rank is never negative")
 }
@@ -31,7 +33,7 @@ expect role_of(first_supervisor_rank) == :supervisor
 
 // Otherwise a supervisor could appoint a second address of their own, and come back by it.
 pub fn check_may_give(supervisor: Staff<Text>, role: Role) {
-  if role == :supervisor and supervisor.role < first_supervisor_rank {
+  if role == :supervisor and not is_head(supervisor.role) {
     fail error.forbidden("Only the head supervisor can appoint a supervisor.", code: "head_only")
   }
 }

@@ -18,7 +18,16 @@ pub fn add_routes(edit router: http.Router<Text>) {
 }
 
 pub type Status = invited | active | disabled
-pub data Person { id: Text, email: Text, role: Role, status: Status, invited_by: Text? }
+
+pub data Person {
+  id: Text,
+  email: Text,
+  role: Role,
+  is_head: Bool,
+  status: Status,
+  invited_by: Text?,
+}
+
 pub Person is Json { writes_null = true }
 
 pub fn person(edit tx: Tx, member: Member) -> Person {
@@ -41,6 +50,7 @@ fn Person.of(member: Member, invited_by: Text?) -> Person {
     id: member.id,
     email: member.name,
     role: access.role_of(member.role),
+    is_head: access.is_head(member.role),
     status,
     invited_by,
   }

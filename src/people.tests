@@ -291,6 +291,16 @@ test "an invitation from before that was recorded shows nobody, until it's sent 
 
 // ## Appointing supervisors
 
+test "wherever a person is returned, it says whether they're the head" {
+  with_server(() => {
+    (sue, _) = (signed_in("sue"), joined("bob", :supervisor))
+    expect invite_as(sue, "cal", :supervisor).json_at("is_head") == "false"
+    expect try_login("sue", "sue's password").json_at("is_head") == "true"
+    expect try_login("bob", "bob's password").json_at("is_head") == "false"
+    expect field_of_each(sue, "is_head") == "true false false"
+  })
+}
+
 // Everyone's address, role and status.
 fn roster(supervisor: TestClient) -> List<Text> {
   page = supervisor.get("/people")

@@ -144,7 +144,7 @@ test "only the first supervisor can change another, or invite them again" {
   })
 }
 
-fn path_of(name: Str) -> Text {
+pub fn path_of(name: Str) -> Text {
   "/people/{try_login(name, "{name}'s password").text_at("id")}"
 }
 

@@ -1,7 +1,9 @@
-import server/scenarios { checkpoint, start }
+import json
+import random
+import server/scenarios { TestClient, checkpoint, start }
 import ./main { with_server }
 import ./people { field_of_each, invite_as, joined, path_of }
-import ./sign_in { signed_in, try_login }
+import ./sign_in { choose_password, mailed_code, signed_in, try_login }
 
 with scenarios
 
@@ -39,6 +41,126 @@ test "someone active whom the settings name becomes the head, and keeps their pa
       expect field_of_each(cal, "is_head") == "false true"
       expect field_of_each(cal, "role") == `"supervisor" "supervisor"`
       expect field_of_each(cal, "invited_by") == `null "sue@example.com"`
+    }
+  })
+}
+
+// ## Starts and requests against a plain model
+// The model is written from NOTES.md, and shares no code with the service.
+
+const names: List<Text> = ["sue", "bob", "cal", "dee"]
+
+data Colleague { role: Text, is_invited: Bool, is_disabled: Bool = false, invited_by: Text? = none }
+
+data Department {
+  people: Map<Text, Colleague>,     // in the order that they were added
+  sessions: Map<Text, TestClient>,  // of those who are active, and kept through starts
+  head: Text,
+}
+
+fn Department.is_supervisor(self, name: Str) -> Bool {
+  @people.get(name) is some(person) and person.role == "supervisor"
+}
+
+fn Department.may_manage(self, by: Str, name: Str, role: Str?) -> Bool {
+  if by == @head { return name != @head }
+  @is_supervisor(by) and not @is_supervisor(name) and role != "supervisor"
+}
+
+fn Department.restart(edit self, name: Str, is_in_capitals: Bool, password: Str) {
+  email: Text = "{name}@example.com"
+  start_with(
+    if is_in_capitals and @people.has(name) { email.upper_ascii() } else { email },
+    password,
+  )
+  if not @people.has(name) and password.size >= 8 {
+    @people[name] = Colleague { role: "supervisor", is_invited: false }
+    @sessions[name] = signed_in(name)
+  }
+
+  if edit @people.get(name) is some(person) and not person.is_invited and not person.is_disabled {
+    person.role = "supervisor"
+    @head = name
+  }
+}
+
+fn Department.invite(edit self, by: Str, name: Str, role: Str, accepts: Bool) {
+  is_free = @people.get(name).map(person => person.is_invited and not person.is_disabled) else true
+  (may, since) = (is_free and @may_manage(by, name, role), checkpoint())
+  body = json.object().put("email", "{name}@example.com").put("role", role).finish()
+  status = @sessions[by].post("/people", body).status()
+  expect if may { status == 201 } else { status == 403 or (status == 409 and not is_free) }
+  if not may { return }
+
+  code = mailed_code(name, since)
+  @people[name] = Colleague { role, is_invited: not accepts, invited_by: "{by}@example.com" }
+  if accepts {
+    expect choose_password(code, "{name}'s password").status() == 204
+    @sessions[name] = signed_in(name)
+  }
+}
+
+fn Department.change(edit self, by: Str, name: Str, role: Str?, is_disabled: Bool) {
+  at = @people.keys().find(name) else return
+  path: Text = "/people/{@sessions[@head].get("/people").text_at("items.{at}.id")}"
+  var body = json.object().put("is_disabled", is_disabled)
+  if role is some(new) { body = body.put("role", new) }
+  may = @may_manage(by, name, role)
+  expect @sessions[by].patch(path, body.finish()).status() == if may { 204 } else { 403 }
+  if not may { return }
+
+  edit person = @people[name]
+  (person.role, person.is_disabled) = (role else person.role, is_disabled)
+  if is_disabled { _ = @sessions.swap_remove(name) }
+  if not (is_disabled or person.is_invited or @sessions.has(name)) {
+    @sessions[name] = signed_in(name)
+  }
+}
+
+fn Department.check(self) {
+  page = @sessions[@head].get("/people")
+  expect page.int_at("items.size") == @people.size
+  for i, name in @people.keys() {
+    person = @people[name]
+    status = if person.is_disabled {
+      "disabled"
+    } else if person.is_invited {
+      "invited"
+    } else {
+      "active"
+    }
+
+    expect ["email", "role", "status"].map(field => page.text_at("items.{i}.{field}")).join(" ")
+      == "{name}@example.com {person.role} {status}"
+    expect page.json_at("items.{i}.is_head") == "{name == @head}"
+    expect page.json_at("items.{i}.invited_by") == json.encode(person.invited_by)
+  }
+}
+
+test "through any starts and requests, just the settings choose the one head, who alone appoints" (
+  seed: u32,
+) {
+  set_time_limit(5m)
+  with_server(() => {
+    var rng = random.new(seed)
+    var model = Department {
+      people: Map.of_pairs([("sue", Colleague { role: "supervisor", is_invited: false })]),
+      sessions: Map.of_pairs([("sue", signed_in("sue"))]),
+      head: "sue",
+    }
+
+    for _ in 0..20 {
+      (by, name) = (model.sessions.keys()[rng.below(model.sessions.size)], names[rng.below(4)])
+      (role, is_so) = (["surveyor", "engineer", "supervisor"][rng.below(3)], rng.below(2) == 0)
+      match rng.below(9) {
+        0 | 1 => model.restart(name, is_so, "{name}'s password")
+        2 => model.restart(name, is_so, "short")
+        3..=5 => model.invite(by, name, role, accepts: is_so)
+        6 | 7 => model.change(by, name, role, is_disabled: is_so)
+        else => model.change(by, name, none, is_disabled: is_so)
+      }
+
+      model.check()
     }
   })
 }

@@ -8,3 +8,7 @@ limits src/main.stet
   // One file says which rows a statement can reach. Plain SQL could reach password hashes too.
   only src/access may use server/tables
   nobody may use db.unchecked
+
+  // Only a start may go round the ranks, to settle who the head is.
+  only src/head may use members.allowed_by_app, members_sql.any_by_name
+  only src/main may use src/head.stet

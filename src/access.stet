@@ -18,8 +18,12 @@ pub table Role | rank: Int {
 
 pub Role is Json
 
-// People can only manage those of a lower rank. The supervisor whom the settings name is above the
-// others, so that somebody can disable a supervisor who has left.
+// People can only manage those of a lower rank, so the head is above the other supervisors, and out
+// of everyone's reach. The database lets just one account have this rank.
+pub const head_rank = 4
+
+// Older builds gave this to each address that the settings ever named. Those people have the head's
+// powers until a start settles one.
 pub const first_supervisor_rank = 3
 
 pub fn is_head(rank: Int) -> Bool { rank >= first_supervisor_rank }
@@ -29,7 +33,7 @@ pub fn role_of(rank: Int) -> Role {
 }
 
 expect Role.all.all(role => role_of(role.rank) == role)
-expect role_of(first_supervisor_rank) == :supervisor
+expect role_of(first_supervisor_rank) == :supervisor and role_of(head_rank) == :supervisor
 
 // Otherwise a supervisor could appoint a second address of their own, and come back by it.
 pub fn check_may_give(supervisor: Staff<Text>, role: Role) {

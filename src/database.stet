@@ -80,5 +80,13 @@ pub Migrations is db.Schema {
           supervisor_id text not null references st_member)
         """,
     ),
+    // 4 is access.head_rank.
+    db.step(
+      "keep_one_head",
+      """
+        create unique index one_head on st_member (role) where role = 4;
+        alter table st_member add constraint head_is_not_disabled check (role <> 4 or not disabled)
+        """,
+    ),
   ]
 }

@@ -3,6 +3,7 @@
 import fake_net
 import sql
 import server/test_db
+import ./access { head_rank }
 
 with fake_net.Network = test_db.network(),
   Net = fake_net.FakeNet {},
@@ -35,4 +36,17 @@ test "the database refuses a repeated code, a missing manhole and an invert abov
 
   expect not add_manhole("C", 101)
   expect add_manhole("C", 0) and is_accepted("delete from manhole where code = 'C'")
+}
+
+fn add_member(id: Str, rank: Int) -> Bool {
+  is_accepted(
+    "insert into st_member (id, name, login_name, stamp, role) values ({id}, {id}, {id}, '', {rank})"
+  )
+}
+
+test "the database refuses a second head, and a head who's disabled" {
+  expect add_member("sue", head_rank) and not add_member("tom", head_rank) and add_member("tom", 2)
+  expect not is_accepted("update st_member set role = {head_rank} where id = 'tom'")
+  expect not is_accepted("update st_member set disabled = true where id = 'sue'")
+  expect is_accepted("update st_member set disabled = true where id = 'tom'")
 }

@@ -1,7 +1,10 @@
 import json
+import keys
 import random
-import server/scenarios { TestClient, checkpoint, start }
-import ./main { with_server }
+import tasks
+import server/scenarios { TestClient, checkpoint, start, wait }
+import server/test_db
+import ./main { change_rows, database_key, with_server }
 import ./people { field_of_each, invite_as, joined, path_of }
 import ./sign_in { choose_password, mailed_code, signed_in, try_login }
 
@@ -42,6 +45,95 @@ test "someone active whom the settings name becomes the head, and keeps their pa
       expect field_of_each(cal, "role") == `"supervisor" "supervisor"`
       expect field_of_each(cal, "invited_by") == `null "sue@example.com"`
     }
+  })
+}
+
+test "settings that name nobody who can be the head change nothing, and the log says why" {
+  (email, password, reason) = each(
+    ("ann@example.com", "a long password", "SUPERVISOR_EMAIL names someone who's still invited"),
+    ("tom@example.com", "short", "SUPERVISOR_PASSWORD: it has to be 8"),
+    ("tom", "a long password", "bad_name"),
+  )
+  with_server(() => {
+    sue = signed_in("sue")
+    expect invite_as(sue, "ann", :supervisor).status() == 201
+    (before, since) = (sue.get("/people").body, checkpoint())
+    start_with(email, password)
+    expect sue.get("/people").body == before and since.was_logged(reason)
+  })
+}
+
+test "an older build's first supervisors keep their powers until the settings name a head" {
+  (name, heads) = each(("bob", "false true false"), ("ann", "false false true"))
+  with_server(() => {
+    (sue, bob, _) = (signed_in("sue"), joined("bob", :supervisor), joined("ann", :engineer))
+    change_rows("update st_member set role = 3 where role >= 2")
+    start_with("", "")
+    expect field_of_each(sue, "is_head") == "true true false"
+    expect bob.patch(path_of("ann"), `{"role":"supervisor"}`).status() == 204
+
+    start_with("{name}@example.com", "")
+    expect field_of_each(sue, "is_head") == heads
+    expect signed_in(name).patch(path_of("sue"), `{"is_disabled":true}`).status() == 204
+  })
+}
+
+// ## Failures and races
+
+test "whatever cuts a start short, there's one head, and the next start finishes the job" {
+  set_time_limit(2m)
+  with_server(() => {
+    sue = signed_in("sue")
+    simulate(() => start_with("tom@example.com", "tom's password"))
+    expect field_of_each(sue, "is_head").count("true") == 1
+    start([])
+    expect field_of_each(sue, "is_head") == "false true"
+  })
+}
+
+// Does what another copy of the service would as it starts, while the scene's is serving.
+fn appoint_beside(name: Str) {
+  with Keys, keys.KeyChecks = database_key(), db.Pool = db.new_pool(), db.Db = test_db.of_scene() {
+    appoint("{name}@example.com")
+  }
+}
+
+test "two starts and a request at once leave one head, who isn't disabled" {
+  set_time_limit(2m)
+  with_server(() => {
+    (sue, _, _) = (signed_in("sue"), joined("bob", :engineer), joined("cal", :surveyor))
+    cal = path_of("cal")
+    (_, _, disabling) = simulate(
+      only: [],
+      () => tasks.all(
+        () => appoint_beside("bob"),
+        () => appoint_beside("cal"),
+        () => sue.patch(cal, `{"is_disabled":true}`),
+      ),
+    )
+
+    heads = field_of_each(sue, "is_head")
+    if disabling.status() == 204 {
+      expect heads == "false true false"
+    } else {
+      expect disabling.status() == 403 and heads is "false true false" | "false false true"
+    }
+  })
+}
+
+test "a head who's replaced can't finish appointing a supervisor" {
+  with_server(() => {
+    (sue, _) = (signed_in("sue"), joined("bob", :engineer))
+    (invitation, _) = tasks.all(
+      () => invite_as(sue.with_slow_body(2s), "sid", :supervisor),
+      () => {
+        wait(1s)
+        appoint_beside("bob")
+      },
+    )
+
+    expect invitation.status() == 403
+    expect field_of_each(sue, "is_head") == "false true"
   })
 }
 

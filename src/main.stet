@@ -15,6 +15,7 @@ import ./access { Role }
 import ./catchment
 import ./code_mail
 import ./database { accounts }
+import ./head
 import ./manholes
 import ./minimum_grade
 import ./people
@@ -24,9 +25,11 @@ import ./saved_searches
 import ./search
 import ./sign_in
 
-// Whichever route sets a role, it only makes a supervisor for the head, and never makes a head.
-claim before members.set_role(_, _, rank, _, _) inside db.change {
-  rank < Role.supervisor.rank
+// Whichever route sets a role, it only makes a supervisor for the head, and never makes a head. The
+// exception is for a start, and package.stet keeps `allowed_by_app` from the routes.
+claim before members.set_role(_, _, rank, _, _) inside db.change, head.hand_over {
+  members.allowed_by_app called
+    or rank < Role.supervisor.rank
     or (rank == Role.supervisor.rank
       and last members.as_staff(caller) returned _
       and caller.role >= access.first_supervisor_rank)
@@ -63,14 +66,7 @@ fn main() {
   // it commits.
   var opened = db.open_from_settings(db.all_serializable())
   opened.migrate<database.Migrations>()
-  with Db = opened {
-    members.add_admin_from_env(
-      "SUPERVISOR_EMAIL",
-      "SUPERVISOR_PASSWORD",
-      accounts,
-      access.first_supervisor_rank,
-    )
-  }
+  with Db = opened { head.settle() }
 
   cores.each(config.core_count(port), _ => {
     with Db = opened, Sessions = session_sql.in_db() {

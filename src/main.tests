@@ -25,7 +25,7 @@ pub fn with_server(scene: fn()) {
 }
 
 // The test database accepts any client, so its password is empty.
-fn database_key() -> FakeKeys { FakeKeys.with_keys([("DATABASE_URL", "".bytes)]) }
+pub fn database_key() -> FakeKeys { FakeKeys.with_keys([("DATABASE_URL", "".bytes)]) }
 
 // Goes round the routes, as to leave a row the way that an older build would have.
 pub fn change_rows(statement: sql.Statement) {

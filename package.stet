@@ -11,4 +11,5 @@ limits src/main.stet
 
   // Only a start may go round the ranks, to settle who the head is.
   only src/head may use members.allowed_by_app, members_sql.any_by_name
+  only src/head may use members.add_admin_from_env, members.add_admin_from_env_with
   only src/main may use src/head.stet

@@ -94,7 +94,7 @@ fn Model.check_grades(self, client: TestClient) {
   expect codes_in(found) == flagged.map(((number, _)) => "P{number}").join(" ")
   expect sheet_for(client)[1..] == flagged.map(((number, pipe)) => {
     ends = "M{pipe.from}|{@inverts[pipe.from]}|M{pipe.to}|{@inverts[pipe.to]}"
-    "P{number}|{@flag(pipe)}|{@slope_text(pipe)}||||{pipe.length}|{ends}"
+    "P{number}|{@flag(pipe)}|{@slope_text(pipe)}||||{pipe.length}|{ends}|{@minimum}.0000"
   })
 }
 

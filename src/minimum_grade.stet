@@ -12,14 +12,12 @@ pub fn add_routes(edit router: http.Router<Text>) {
   router.change("PUT /minimum-grade", set_minimum)
 }
 
-pub fn current(edit tx: Tx) -> Minimum {
-  row.required(tx.one<Minimum>("select permille from {access.minimum_grade()}"))
-}
-
 data Setting is Json { permille: Minimum }
 
 fn show_minimum(_: SignedIn<Text>, edit tx: Tx) -> Setting {
-  Setting { permille: current(edit tx) }
+  Setting {
+    permille: row.required(tx.one<Minimum>("select permille from {access.minimum_grade()}")),
+  }
 }
 
 fn set_minimum(supervisor: Staff<Text>, edit tx: Tx, new: Setting) -> Setting {

@@ -12,7 +12,6 @@ import ./access { Recorder }
 import ./fields { Code, Name }
 import ./grade { Elevation, Flag, Length, Minimum, Profile, Slope }
 import ./manholes
-import ./minimum_grade
 
 pub fn add_routes(edit router: http.Router<Text>) {
   router.query("GET /pipes/:code", show_pipe)
@@ -52,12 +51,20 @@ fn Stored.of(pipe: Pipe) -> Stored {
 
 // ## What's worked out from it
 
-pub data Measured { pipe: Pipe, upstream_invert_mm: Elevation, downstream_invert_mm: Elevation }
+// All that a pipe is judged by. One statement reads it, so it's all of one moment.
+pub data Measured {
+  pipe: Pipe,
+  upstream_invert_mm: Elevation,
+  downstream_invert_mm: Elevation,
+  minimum_permille: Minimum,
+}
+
 pub Measured is Row { keyed_by = ["code"] }
 
 pub fn measured() -> sql.Rows<Measured> {
   """
-    select pipe.*, above.invert_mm as upstream_invert_mm, below.invert_mm as downstream_invert_mm
+    select pipe.*, above.invert_mm as upstream_invert_mm, below.invert_mm as downstream_invert_mm,
+      (select permille from {access.minimum_grade()}) as minimum_permille
     from {access.pipes()}
     join {access.manholes()} above on above.code = pipe.upstream
     join {access.manholes()} below on below.code = pipe.downstream
@@ -70,6 +77,7 @@ pub type Graded {
   pub readonly downstream_invert_mm: Elevation,
   pub readonly slope_permille: Slope,
   pub readonly flag: Flag,
+  pub readonly minimum_permille: Minimum,
 }
   // Whichever route shows a pipe, its slope and a reverse flag agree with the inverts beside them.
   claim @slope_permille.units
@@ -79,16 +87,19 @@ pub type Graded {
 
 pub Graded is Json
 
-pub fn Measured.graded(self, minimum: Minimum) -> Graded {
+pub fn Measured.graded(self) -> Graded {
   // The rules hold of what's shown, so they also catch inverts that are passed the wrong way round.
   claim result.pipe.value == @pipe
   claim result.upstream_invert_mm == @upstream_invert_mm
   claim result.downstream_invert_mm == @downstream_invert_mm
+  claim result.minimum_permille == @minimum_permille
   spec fall = @upstream_invert_mm - @downstream_invert_mm
   claim result.slope_permille.units == fall * 1000 * 10_000 / @pipe.length_mm
   claim result.slope_permille.units.sign() == fall.sign()
   claim (result.flag == :reverse) == (fall < 0)
-  claim (result.flag == :flat) == (0 <= fall * 1000 * 10_000 < minimum.units * @pipe.length_mm)
+  spec least = @minimum_permille.units * @pipe.length_mm
+  claim (result.flag == :flat) == (0 <= fall * 1000 * 10_000 < least)
+  claim (result.flag != :ok) == (fall * 1000 * 10_000 < least)
 
   profile = Profile {
     upstream_invert: @upstream_invert_mm,
@@ -101,15 +112,15 @@ pub fn Measured.graded(self, minimum: Minimum) -> Graded {
     upstream_invert_mm: @upstream_invert_mm,
     downstream_invert_mm: @downstream_invert_mm,
     slope_permille: profile.slope(),
-    flag: profile.flag(minimum),
+    flag: profile.flag(@minimum_permille),
+    minimum_permille: @minimum_permille,
   }
 }
 
 // ## Routes
 
 fn graded_pipe(edit tx: Tx, code: Code) -> Graded {
-  found = error.found(tx.find<Measured>(measured(), code))
-  found.graded(minimum_grade.current(edit tx))
+  error.found(tx.find<Measured>(measured(), code)).graded()
 }
 
 fn check_ends(edit tx: Tx, pipe: Pipe) {

@@ -1,12 +1,10 @@
 // The spreadsheet of flagged pipes, for the repair program.
 import csv
-import sql { Row }
 import server/db
 import server/http { Request, Response }
 import server/sheets
 import server/verbs { Verbs }
 import ./access { Analyst }
-import ./grade { Minimum }
 import ./pipes { Graded, Measured }
 
 pub fn add_routes(edit router: http.Router<Text>) {
@@ -16,24 +14,6 @@ pub fn add_routes(edit router: http.Router<Text>) {
   })
 }
 
-// Each pipe is read with the minimum grade, so that one statement sees both at the same moment.
-data Reading is Row { measured: Measured, minimum: Minimum }
-
-fn readings() -> sql.Rows<Reading> {
-  "select *, (select permille from {access.minimum_grade()}) as minimum from {pipes.measured()}"
-}
-
-fn Reading.graded(self) -> Graded {
-  // The claims below go by this function, so these tie them to what was read.
-  claim result.pipe.value == @measured.pipe
-  claim result.upstream_invert_mm == @measured.upstream_invert_mm
-  claim result.downstream_invert_mm == @measured.downstream_invert_mm
-  spec fall = @measured.upstream_invert_mm - @measured.downstream_invert_mm
-  claim (result.flag != :ok) == (fall * 1000 * 10_000 < @minimum.units * @measured.pipe.length_mm)
-
-  @measured.graded(@minimum)
-}
-
 fn download(_: Analyst, request: Request) -> Response {
   claim before sheet_of(written) {
     last Flagged.worst_first(_) returned listed and identical(listed, written)
@@ -41,7 +21,7 @@ fn download(_: Analyst, request: Request) -> Response {
 
   // Reading in batches lets other requests have their turns, and keeps only the flagged pipes.
   var flagged = Flagged {}
-  db.each_batch("select * from {readings()} order by code", (batch: List<Reading>) => {
+  db.each_batch("select * from {pipes.measured()} order by code", (batch: List<Measured>) => {
     flagged.add(batch)
   })
 
@@ -51,15 +31,15 @@ fn download(_: Analyst, request: Request) -> Response {
 
 // ## Which pipes are listed
 
-spec fn flagged_among(readings: [Reading]) -> [Graded] {
-  readings.map(pipe => pipe.graded()).filter(pipe => pipe.flag != :ok)
+spec fn flagged_among(read_pipes: [Measured]) -> [Graded] {
+  read_pipes.map(pipe => pipe.graded()).filter(pipe => pipe.flag != :ok)
 }
 
 // The flagged pipes among those that have been read. Only proofs keep the others.
-type Flagged { rows: List<Graded> = [], seen: ProofOnly<List<Reading>> = proof_only([]) }
+type Flagged { rows: List<Graded> = [], seen: ProofOnly<List<Measured>> = proof_only([]) }
   claim @rows == flagged_among(@seen)
 
-fn Flagged.add(edit self, batch: [Reading]) {
+fn Flagged.add(edit self, batch: [Measured]) {
   claim @seen == old @seen + batch
 
   @rows.append(batch.map(pipe => pipe.graded()).filter(pipe => pipe.flag != :ok))
@@ -78,7 +58,7 @@ fn Flagged.worst_first(take self) -> List<Graded> {
   }
 
   // No pipe is sent for repair twice.
-  claim if seen.all_distinct(pipe => pipe.measured.pipe.code) {
+  claim if seen.all_distinct(pipe => pipe.pipe.code) {
     result.all_distinct(row => row.pipe.value.code)
   }
 
@@ -110,6 +90,7 @@ table Column           | format: csv.ColumnFormat {
   upstream_invert_mm   | :general
   downstream           | :words
   downstream_invert_mm | :general
+  minimum_permille     | :general
 }
 
 fn Column.cell(self, graded: Graded) -> Text {
@@ -126,6 +107,7 @@ fn Column.cell(self, graded: Graded) -> Text {
     :upstream_invert_mm => "{graded.upstream_invert_mm}"
     :downstream => pipe.downstream
     :downstream_invert_mm => "{graded.downstream_invert_mm}"
+    :minimum_permille => graded.minimum_permille.text()
   }
 }
 

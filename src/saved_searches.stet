@@ -38,7 +38,7 @@ fn new_id() -> Int {
 }
 
 fn save_search(analyst: Analyst, edit tx: Tx, new: NewSearch) -> Created<Saved> {
-  search.validate(edit tx, Search { filter: new.filter, sort: new.sort })
+  search.validate(Search { filter: new.filter, sort: new.sort })
   saved = tx.execute_one<Saved>("""
     insert into {access.searches_of(analyst)} (id, name, filter, sort)
     values ({new_id()}, {new.name}, {new.filter}, {new.sort})

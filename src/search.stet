@@ -9,8 +9,7 @@ import server/http { SignedIn }
 import server/owned
 import server/verbs { Verbs }
 import ./access
-import ./grade { Flag, Minimum, Slope }
-import ./minimum_grade
+import ./grade { Flag, Slope }
 import ./pipes { Graded, Measured }
 
 pub fn add_routes(edit router: http.Router<Text>) { router.query("GET /pipes", search_pipes) }
@@ -25,15 +24,14 @@ fn search_pipes(_: SignedIn<Text>, edit tx: Tx, search: Search, paging: Paging) 
 }
 
 pub fn results(edit tx: Tx, search: Search, wanted: PageRequest) -> Page<Graded> {
-  minimum = minimum_grade.current(edit tx)
-  page = query(search, minimum).page_in<Measured>(edit tx, wanted)
-  Page { items: page.items.map(pipe => pipe.graded(minimum)), next: page.next }
+  page = query(search).page_in<Measured>(edit tx, wanted)
+  Page { items: page.items.map(pipe => pipe.graded()), next: page.next }
 }
 
 // Fails with 400 if the search couldn't be run.
-pub fn validate(edit tx: Tx, search: Search) { _ = query(search, minimum_grade.current(edit tx)) }
+pub fn validate(search: Search) { _ = query(search) }
 
-fn query(search: Search, minimum: Minimum) -> Query {
+fn query(search: Search) -> Query {
   var filter = if search.filter.is_blank() {
     filters.everything()
   } else {
@@ -42,7 +40,7 @@ fn query(search: Search, minimum: Minimum) -> Query {
 
   respell(edit filter)
   db_query.build("pipes", filter, filters.parse_sort(search.sort), _ => {
-    db_query.table(searchable(minimum), fields(), rule: filters.everything(), key: ["code"])
+    db_query.table(searchable(), fields(), rule: filters.everything(), key: ["code"])
   })
 }
 
@@ -59,13 +57,13 @@ data Searchable is Row {
 
 // This repeats grade.stet's rules in SQL, so that the database can pick and order the rows. The
 // slopes and flags in a reply still come from grade.stet, and a test holds the two together.
-fn searchable(minimum: Minimum) -> sql.Rows<Searchable> {
+fn searchable() -> sql.Rows<Searchable> {
   """
     select *,
       lower(code) as code_key, lower(upstream) as upstream_key, lower(downstream) as downstream_key,
       case
         when slope_permille < 0 then 'reverse'
-        when slope_permille < {minimum} then 'flat'
+        when slope_permille < minimum_permille then 'flat'
         else 'ok'
       end as flag
     from (
@@ -90,6 +88,7 @@ fn fields() -> List<FieldOf<Searchable>> {
     column("upstream_invert_mm", :int),
     column("downstream_invert_mm", :int),
     column("slope_permille", :decimal),
+    column("minimum_permille", :decimal),
     column<Searchable>("flag", :text).compared_by(column("flag", :text), untrimmed_key),
     key_field("code", "code_key"),
     key_field("upstream", "upstream_key"),

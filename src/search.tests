@@ -3,6 +3,7 @@ import random
 import server/scenarios { Reply, TestClient }
 import server/test_db
 import ./database
+import ./grade { Minimum }
 import ./main { with_server }
 import ./manholes { record_manhole }
 import ./people { joined }
@@ -56,6 +57,7 @@ test "an engineer searches by grade, diameter, material or street" with scenario
       ("", "P1 P2 P3 P4"),
       ("slope_permille >= 2 and slope_permille < 5.5", "P2 P4"),
       (`flag != "ok"`, "P2 P3"),
+      ("slope_permille < minimum_permille", "P2 P3"),
       ("diameter_mm >= 300", "P2 P3"),
       ("diameter_mm = null", "P4"),
       (`material = "CLAY"`, "P2 P3"),
@@ -238,10 +240,12 @@ test "the rules in SQL agree with the proved ones, for 1,320 pipes at each of 12
   ]
   test_db.connect(connection => with db.Pool = db.new_pool(), db.Db = connection {
     for minimum in minimums {
-      rows = db.all<Searchable>("select * from {searchable(minimum)}")
+      _ = db.must_change("update minimum_grade set permille = {minimum} where is_only_row")
+      rows = db.all<Searchable>("select * from {searchable()}")
+      expect rows.all(row => row.measured.minimum_permille == minimum)
       expect rows.size == 1320 and rows.any(row => row.slope_permille == minimum)
       for row in rows {
-        proved = row.measured.graded(minimum)
+        proved = row.measured.graded()
         expect (row.slope_permille, row.flag[..]) == (proved.slope_permille, proved.flag.name)
       }
     }

@@ -1,4 +1,4 @@
-// A pipe's slope, and whether it's flagged for repair.
+// A pipe's slope, whether it's flagged for repair, and how far it falls short.
 must not panic
 
 import json { Json }
@@ -44,4 +44,23 @@ pub fn Profile.flag(self, minimum: Minimum) -> Flag {
 
   slope = @slope()
   if slope < 0 { :reverse } else if slope < minimum { :flat } else { :ok }
+}
+
+// The fewest whole millimetres of extra fall that would make the pipe ok.
+pub fn Profile.shortfall(self, minimum: Minimum) -> Int {
+  spec fall = @upstream_invert - @downstream_invert
+  spec least = minimum.units * @length
+  claim result >= 0 and (fall + result) * 1000 * 10_000 >= least
+  claim result == 0 or (fall + result - 1) * 1000 * 10_000 < least
+
+  // A pipe that's relaid with that much more fall is never flagged again, and less wouldn't do.
+  claim every relaid: Profile {
+    spec gained = relaid.upstream_invert - relaid.downstream_invert - fall
+    if relaid.length == @length and gained >= 0 {
+      (relaid.flag(minimum) == :ok) == (gained >= result)
+    }
+  }
+
+  needed = (minimum.units * @length).ceil_div(units_per_whole)
+  max(needed - (@upstream_invert - @downstream_invert), 0)
 }

@@ -73,6 +73,12 @@ fn Model.flag(self, pipe: ModelPipe) -> Str {
   if @fall(pipe) * 1000 < @minimum * pipe.length { "flat" } else { "ok" }
 }
 
+fn Model.shortfall(self, pipe: ModelPipe) -> Int {
+  var extra = 0
+  while (@fall(pipe) + extra) * 1000 < @minimum * pipe.length { extra += 1 }
+  extra
+}
+
 // Whether one or more pipes lead from one manhole to another.
 fn Model.leads(self, from: Int, to: Int, steps: Int = manhole_count) -> Bool {
   steps > 0 and @recorded().any(((_, pipe)) => {
@@ -86,6 +92,8 @@ fn Model.check_grades(self, client: TestClient) {
   for i, (_, pipe) in @recorded() {
     expect listed.json_at("items.{i}.slope_permille") == @slope_text(pipe)
     expect listed.text_at("items.{i}.flag") == @flag(pipe)
+    expect listed.json_at("items.{i}.minimum_permille") == "{@minimum}.0000"
+    expect listed.int_at("items.{i}.shortfall_mm") == @shortfall(pipe)
   }
 
   flagged =
@@ -94,7 +102,8 @@ fn Model.check_grades(self, client: TestClient) {
   expect codes_in(found) == flagged.map(((number, _)) => "P{number}").join(" ")
   expect sheet_for(client)[1..] == flagged.map(((number, pipe)) => {
     ends = "M{pipe.from}|{@inverts[pipe.from]}|M{pipe.to}|{@inverts[pipe.to]}"
-    "P{number}|{@flag(pipe)}|{@slope_text(pipe)}||||{pipe.length}|{ends}|{@minimum}.0000"
+    needs = "{@minimum}.0000|{@shortfall(pipe)}"
+    "P{number}|{@flag(pipe)}|{@slope_text(pipe)}||||{pipe.length}|{ends}|{needs}"
   })
 }
 

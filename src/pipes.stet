@@ -78,12 +78,16 @@ pub type Graded {
   pub readonly slope_permille: Slope,
   pub readonly flag: Flag,
   pub readonly minimum_permille: Minimum,
+  pub readonly shortfall_mm: Int,
 }
   // Whichever route shows a pipe, its slope and a reverse flag agree with the inverts beside them.
   claim @slope_permille.units
     == (@upstream_invert_mm - @downstream_invert_mm) * 1000 * 10_000 / @pipe.value.length_mm
   claim @slope_permille.units.sign() == (@upstream_invert_mm - @downstream_invert_mm).sign()
   claim (@flag == :reverse) == (@downstream_invert_mm > @upstream_invert_mm)
+
+  // No pipe is sent for repair with nothing to mend, and none is passed while it falls short.
+  claim (@flag != :ok) == (@shortfall_mm > 0)
 
 pub Graded is Json
 
@@ -100,6 +104,8 @@ pub fn Measured.graded(self) -> Graded {
   spec least = @minimum_permille.units * @pipe.length_mm
   claim (result.flag == :flat) == (0 <= fall * 1000 * 10_000 < least)
   claim (result.flag != :ok) == (fall * 1000 * 10_000 < least)
+  claim result.shortfall_mm >= 0 and (fall + result.shortfall_mm) * 1000 * 10_000 >= least
+  claim result.shortfall_mm == 0 or (fall + result.shortfall_mm - 1) * 1000 * 10_000 < least
 
   profile = Profile {
     upstream_invert: @upstream_invert_mm,
@@ -114,6 +120,7 @@ pub fn Measured.graded(self) -> Graded {
     slope_permille: profile.slope(),
     flag: profile.flag(@minimum_permille),
     minimum_permille: @minimum_permille,
+    shortfall_mm: profile.shortfall(@minimum_permille),
   }
 }
 

@@ -42,7 +42,7 @@ test "a new pipe is shown with its inverts, slope and flag" {
     body = `{"code":"P-1","upstream":"A","downstream":"B","length_mm":50000,"material":"PVC"}`
     shown = `{"code":"P-1","upstream":"A","downstream":"B","length_mm":50000,"diameter_mm":null,`
       + `"material":"PVC","street":null,"upstream_invert_mm":1300,"downstream_invert_mm":1000,`
-      + `"slope_permille":6.0000,"flag":"ok","minimum_permille":5.0000}`
+      + `"slope_permille":6.0000,"flag":"ok","minimum_permille":5.0000,"shortfall_mm":0}`
     expect ann.post("/pipes", body).body == shown and ann.get("/pipes/P-1").body == shown
     expect ann.post("/pipes", body).text_at("code") == "code_taken"
   })

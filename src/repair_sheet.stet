@@ -91,6 +91,7 @@ table Column           | format: csv.ColumnFormat {
   downstream           | :words
   downstream_invert_mm | :general
   minimum_permille     | :general
+  shortfall_mm         | :general
 }
 
 fn Column.cell(self, graded: Graded) -> Text {
@@ -108,6 +109,7 @@ fn Column.cell(self, graded: Graded) -> Text {
     :downstream => pipe.downstream
     :downstream_invert_mm => "{graded.downstream_invert_mm}"
     :minimum_permille => graded.minimum_permille.text()
+    :shortfall_mm => "{graded.shortfall_mm}"
   }
 }
 

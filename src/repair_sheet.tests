@@ -20,9 +20,9 @@ test "the spreadsheet has the flagged pipes and no others, worst first" {
     record_town(signed_in("sue"))
     ed = joined("ed", :engineer)
     expect sheet_for(ed) == [
-      "code|flag|slope_permille|street|material|diameter_mm|length_mm|upstream|upstream_invert_mm|downstream|downstream_invert_mm|minimum_permille",
-      "P3|reverse|-1.0000|Rue de l'Église|clay|450|50000|C|400|D|450|5.0000",
-      "P2|flat|2.0000|Oak Street|Clay|300|50000|B|500|C|400|5.0000",
+      "code|flag|slope_permille|street|material|diameter_mm|length_mm|upstream|upstream_invert_mm|downstream|downstream_invert_mm|minimum_permille|shortfall_mm",
+      "P3|reverse|-1.0000|Rue de l'Église|clay|450|50000|C|400|D|450|5.0000|300",
+      "P2|flat|2.0000|Oak Street|Clay|300|50000|B|500|C|400|5.0000|150",
     ]
 
     expect ed.get("/flagged.csv").header("content-disposition").contains("flagged-pipes.csv")
@@ -36,7 +36,7 @@ test "the spreadsheet follows a corrected invert and a new minimum" {
     record_town(sue)
     _ = sue.patch("/manholes/D", `{"invert_mm":250}`)
     _ = sue.put("/minimum-grade", `{"permille":2}`)
-    expect sheet_for(sue)[1..] == ["P4|flat|1.0000||||50000|D|250|E|200|2.0000"]
+    expect sheet_for(sue)[1..] == ["P4|flat|1.0000||||50000|D|250|E|200|2.0000|50"]
   })
 }
 
@@ -75,7 +75,7 @@ test "a spreadsheet won't run what a crew typed, or take a code for a number" {
     record_manhole(sue, "A", -20)
     record_manhole(sue, "B", -20)
     record_pipe(sue, Pipe { ..between("007", "A", "B"), street: "=1+1", material: `6", clay` })
-    expect sheet_for(sue)[1..] == [`'007|flat|0.0000|'=1+1|6", clay||50000|A|-20|B|-20|5.0000`]
+    expect sheet_for(sue)[1..] == [`'007|flat|0.0000|'=1+1|6", clay||50000|A|-20|B|-20|5.0000|250`]
   })
 }
 
@@ -84,7 +84,7 @@ test "a spreadsheet won't take a code for a date" {
     sue = signed_in("sue")
     for code in ["SEP-1", "MAR12"] { record_manhole(sue, code, 0) }
     record_pipe(sue, between("DEC-12", "SEP-1", "MAR12"))
-    expect sheet_for(sue)[1..] == ["'DEC-12|flat|0.0000||||50000|'SEP-1|0|'MAR12|0|5.0000"]
+    expect sheet_for(sue)[1..] == ["'DEC-12|flat|0.0000||||50000|'SEP-1|0|'MAR12|0|5.0000|250"]
   })
 }
 

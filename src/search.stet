@@ -53,10 +53,12 @@ data Searchable is Row {
   street_key: Text?,
   slope_permille: Slope,
   flag: Text,
+  shortfall_mm: Int,
 }
 
-// This repeats grade.stet's rules in SQL, so that the database can pick and order the rows. The
-// slopes and flags in a reply still come from grade.stet, and a test holds the two together.
+// This repeats grade.stet's rules in SQL, so that the database can pick and order the rows. A
+// reply's slopes, flags and shortfalls still come from grade.stet, and a test holds the two
+// together.
 fn searchable() -> sql.Rows<Searchable> {
   """
     select *,
@@ -65,7 +67,10 @@ fn searchable() -> sql.Rows<Searchable> {
         when slope_permille < 0 then 'reverse'
         when slope_permille < minimum_permille then 'flat'
         else 'ok'
-      end as flag
+      end as flag,
+      greatest(
+        ceil(minimum_permille * length_mm * 0.001)::bigint - (upstream_invert_mm - downstream_invert_mm),
+        0) as shortfall_mm
     from (
       select *,
         (upstream_invert_mm - downstream_invert_mm) * {grade.units_per_whole} / length_mm * 0.0001
@@ -89,6 +94,7 @@ fn fields() -> List<FieldOf<Searchable>> {
     column("downstream_invert_mm", :int),
     column("slope_permille", :decimal),
     column("minimum_permille", :decimal),
+    column("shortfall_mm", :int),
     column<Searchable>("flag", :text).compared_by(column("flag", :text), untrimmed_key),
     key_field("code", "code_key"),
     key_field("upstream", "upstream_key"),

@@ -58,6 +58,8 @@ test "an engineer searches by grade, diameter, material or street" with scenario
       ("slope_permille >= 2 and slope_permille < 5.5", "P2 P4"),
       (`flag != "ok"`, "P2 P3"),
       ("slope_permille < minimum_permille", "P2 P3"),
+      ("shortfall_mm > 0", "P2 P3"),
+      ("shortfall_mm in (0, 300)", "P1 P3 P4"),
       ("diameter_mm >= 300", "P2 P3"),
       ("diameter_mm = null", "P4"),
       (`material = "CLAY"`, "P2 P3"),
@@ -247,6 +249,7 @@ test "the rules in SQL agree with the proved ones, for 1,320 pipes at each of 12
       for row in rows {
         proved = row.measured.graded()
         expect (row.slope_permille, row.flag[..]) == (proved.slope_permille, proved.flag.name)
+        expect row.shortfall_mm == proved.shortfall_mm
       }
     }
   })

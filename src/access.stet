@@ -93,6 +93,15 @@ pub fn minimum_grade_for(_: Staff<Text>) -> sql.Writable<MinimumGrade, sql.Every
   MinimumGrade.rows()
 }
 
+pub type ByDiameter {}
+ByDiameter is tables.Shared { name = "minimum_by_diameter" }
+
+pub fn by_diameter() -> sql.Rows<ByDiameter> { ByDiameter.rows().read_only() }
+
+pub fn by_diameter_for(_: Staff<Text>) -> sql.Writable<ByDiameter, sql.Everyone> {
+  ByDiameter.rows()
+}
+
 pub type Pipes {}
 
 Pipes is tables.Shared {

@@ -2,6 +2,7 @@ import server/access_test { Customer }
 import server/scenarios
 import ./main { with_server }
 import ./manholes { record_manhole }
+import ./minimum_grade { put_minimums }
 import ./people { joined }
 import ./pipes { between, record_pipe }
 import ./saved_searches { post_search }
@@ -13,6 +14,7 @@ fn set_up_team(name: Str) -> Customer {
   for end in ["A", "B", "C"] { record_manhole(surveyor, "{prefix}-{end}", 0) }
   record_pipe(surveyor, between("{prefix}-AB", "{prefix}-A", "{prefix}-B"))
   record_pipe(surveyor, between("{prefix}-BA", "{prefix}-B", "{prefix}-A"))
+  _ = put_minimums(signed_in("sue"), 5, [(150, 6), (300, 2)])
   for number in 0..2 { _ = post_search(engineer, "{name} {number}", "") }
   _ = engineer.get("/searches?after={engineer.get("/searches?limit=1").text_at("next")}")
 
@@ -36,6 +38,7 @@ test "each route keeps to its roles, and saved searches stay private" with scena
     :shared("/pipes/*"),
     :shared("/catchments/*"),
     :shared("/loops"),
+    :shared_reply("GET /minimum-grade"),
     :shared("/flagged.csv"),
     :shared_reply("GET /searches/:id/pipes"),
   ])

@@ -88,5 +88,13 @@ pub Migrations is db.Schema {
         alter table st_member add constraint head_is_not_disabled check (role <> 4 or not disabled)
         """,
     ),
+    db.step(
+      "create_minimum_by_diameter",
+      """
+        create table minimum_by_diameter (
+          from_diameter_mm bigint primary key check (from_diameter_mm > 0),
+          permille numeric(8, 4) not null check (permille between 0 and 1000))
+        """,
+    ),
   ]
 }

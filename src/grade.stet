@@ -6,6 +6,7 @@ import json { Json }
 // The bounds are far beyond any real sewer, and keep the arithmetic exact.
 pub type Elevation = Int where -10_000_000 <= it <= 10_000_000  // millimetres above the datum
 pub type Length = Int where 1 <= it <= 10_000_000               // millimetres
+pub type Diameter = Int where 1 <= it <= 100_000                // millimetres
 
 // Parts per thousand, and positive for a pipe that falls. With four places, a fall of a millimetre
 // still shows in the longest pipe, so a longer Length would need more of them.

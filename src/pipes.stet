@@ -10,7 +10,7 @@ import server/http { Created, Patch, SignedIn }
 import server/verbs { Verbs }
 import ./access { Recorder }
 import ./fields { Code, Name }
-import ./grade { Elevation, Flag, Length, Minimum, Profile, Slope }
+import ./grade { Diameter, Elevation, Flag, Length, Minimum, Profile, Slope }
 import ./manholes
 
 pub fn add_routes(edit router: http.Router<Text>) {
@@ -21,8 +21,6 @@ pub fn add_routes(edit router: http.Router<Text>) {
 }
 
 // ## What a crew records
-
-pub type Diameter = Int where 1 <= it <= 100_000  // millimetres
 
 pub data Pipe {
   code: Code,
@@ -61,13 +59,21 @@ pub data Measured {
 
 pub Measured is Row { keyed_by = ["code"] }
 
+// `width_bucket` counts the minimums that start at or below the diameter, and if that's 0 or null
+// it picks none. Those lists are read once for the statement, where a subquery for each pipe would
+// make a city's search far slower.
 pub fn measured() -> sql.Rows<Measured> {
   """
     select pipe.*, above.invert_mm as upstream_invert_mm, below.invert_mm as downstream_invert_mm,
-      (select permille from {access.minimum_grade()}) as minimum_permille
+      coalesce(permilles[width_bucket(diameter_mm, diameters)], town_permille) as minimum_permille
     from {access.pipes()}
     join {access.manholes()} above on above.code = pipe.upstream
     join {access.manholes()} below on below.code = pipe.downstream
+    cross join (
+      select (select permille from {access.minimum_grade()}) as town_permille,
+        array(select from_diameter_mm from {access.by_diameter()} order by from_diameter_mm) as diameters,
+        array(select permille from {access.by_diameter()} order by from_diameter_mm) as permilles
+    ) minimums
     """
 }
 

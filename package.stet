@@ -9,6 +9,9 @@ limits src/main.stet
   only src/access may use server/tables
   nobody may use db.unchecked
 
+  // A refusal may name a pipe by its code, and repeats no other text that someone typed.
+  only src/manholes may use error.any_text
+
   // Only a start may go round the ranks, to settle who the head is.
   only src/head may use members.allowed_by_app, members_sql.any_by_name
   only src/head may use members.add_admin_from_env, members.add_admin_from_env_with

@@ -96,5 +96,13 @@ pub Migrations is db.Schema {
           permille numeric(8, 4) not null check (permille between 0 and 1000))
         """,
     ),
+    db.step(
+      "add_own_inverts",
+      """
+        alter table pipe
+          add column own_upstream_invert_mm bigint,
+          add column own_downstream_invert_mm bigint
+        """,
+    ),
   ]
 }

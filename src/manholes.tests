@@ -6,7 +6,7 @@ import ./sign_in { signed_in }
 
 with scenarios
 
-fn post_manhole(client: TestClient, code: Str, rim: Int, invert: Int, area: Int) -> Reply {
+pub fn post_manhole(client: TestClient, code: Str, rim: Int, invert: Int, area: Int) -> Reply {
   body = json.object().put("code", code).put("rim_mm", rim).put("invert_mm", invert)
   client.post("/manholes", body.put("area_m2", area).finish())
 }

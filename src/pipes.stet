@@ -30,6 +30,10 @@ pub data Pipe {
   diameter_mm: Diameter?,
   material: Name?,
   street: Name?,
+
+  // For an end that's above its manhole's floor. An end that has none is at the manhole's invert.
+  own_upstream_invert_mm: Elevation? = none,
+  own_downstream_invert_mm: Elevation? = none,
 }
 
 pub Pipe is Json { writes_null = true }
@@ -64,7 +68,9 @@ pub Measured is Row { keyed_by = ["code"] }
 // make a city's search far slower.
 pub fn measured() -> sql.Rows<Measured> {
   """
-    select pipe.*, above.invert_mm as upstream_invert_mm, below.invert_mm as downstream_invert_mm,
+    select pipe.*,
+      coalesce(own_upstream_invert_mm, above.invert_mm) as upstream_invert_mm,
+      coalesce(own_downstream_invert_mm, below.invert_mm) as downstream_invert_mm,
       coalesce(permilles[width_bucket(diameter_mm, diameters)], town_permille) as minimum_permille
     from {access.pipes()}
     join {access.manholes()} above on above.code = pipe.upstream
@@ -142,12 +148,22 @@ fn check_ends(edit tx: Tx, pipe: Pipe) {
     "A pipe joins two different manholes.",
     code: "same_manhole",
   )
-  if not manholes.is_recorded(edit tx, pipe.upstream) {
-    fail error.bad_request("The upstream manhole isn't recorded.", code: "unknown_manhole")
-  }
+  check_end(edit tx, :upstream, pipe.upstream, pipe.own_upstream_invert_mm)
+  check_end(edit tx, :downstream, pipe.downstream, pipe.own_downstream_invert_mm)
+}
 
-  if not manholes.is_recorded(edit tx, pipe.downstream) {
-    fail error.bad_request("The downstream manhole isn't recorded.", code: "unknown_manhole")
+type End = upstream | downstream
+
+fn check_end(edit tx: Tx, end: End, code: Code, own_invert: Elevation?) {
+  manhole = manholes.find(edit tx, code)
+    else fail error.bad_request("The {end} manhole isn't recorded.", code: "unknown_manhole")
+
+  if own_invert is some(invert) {
+    error.check(
+      manhole.invert_mm <= invert <= manhole.rim_mm,
+      "The own {end} invert has to be from its manhole's invert up to its rim.",
+      code: "own_invert_outside",
+    )
   }
 }
 

@@ -1,7 +1,7 @@
 import tasks
 import server/scenarios { Reply, TestClient }
 import ./main { with_server }
-import ./manholes { record_manhole }
+import ./manholes { post_manhole, record_manhole }
 import ./people { joined }
 import ./sign_in { signed_in }
 
@@ -41,7 +41,8 @@ test "a new pipe is shown with its inverts, slope and flag" {
   with_two_manholes(ann => {
     body = `{"code":"P-1","upstream":"A","downstream":"B","length_mm":50000,"material":"PVC"}`
     shown = `{"code":"P-1","upstream":"A","downstream":"B","length_mm":50000,"diameter_mm":null,`
-      + `"material":"PVC","street":null,"upstream_invert_mm":1300,"downstream_invert_mm":1000,`
+      + `"material":"PVC","street":null,"own_upstream_invert_mm":null,`
+      + `"own_downstream_invert_mm":null,"upstream_invert_mm":1300,"downstream_invert_mm":1000,`
       + `"slope_permille":6.0000,"flag":"ok","minimum_permille":5.0000,"shortfall_mm":0}`
     expect ann.post("/pipes", body).body == shown and ann.get("/pipes/P-1").body == shown
     expect ann.post("/pipes", body).text_at("code") == "code_taken"
@@ -100,5 +101,96 @@ test "if a manhole is removed as a pipe is added to it, just one of those happen
     }))
 
     expect statuses == [201, 409] or statuses == [400, 204]
+  })
+}
+
+// ## Own inverts
+
+// A and C go from 1300 up to 3000, and B from 1000 up to 2000. P-1 runs from A to B.
+fn with_pipe(scene: fn(TestClient)) {
+  with_server(() => {
+    ann = joined("ann", :surveyor)
+    for (code, rim, invert) in [("A", 3000, 1300), ("B", 2000, 1000), ("C", 3000, 1300)] {
+      expect post_manhole(ann, code, rim, invert, 0).status() == 201
+    }
+
+    record_pipe(ann, between("P-1", "A", "B"))
+    scene(ann)
+  })
+}
+
+// A body that has one field.
+fn setting(field: Str, value: Int) -> Text { json.object().put(field, value).finish() }
+
+fn inverts_in(reply: Reply) -> Text {
+  fields: [Str] = ["own_upstream", "upstream", "own_downstream", "downstream"]
+  fields.map(field => reply.json_at("{field}_invert_mm")).join(" ")
+}
+
+test "an end is at its own invert if it has one, and otherwise at its manhole's" {
+  with_pipe(ann => {
+    dropping = post_pipe(ann, Pipe { ..between("P-2", "A", "B"), own_downstream_invert_mm: 1350 })
+    expect inverts_in(dropping) == "null 1300 1350 1350" and grade_in(dropping) == "-1.0000 reverse"
+    raised = ann.patch("/pipes/P-2", `{"own_upstream_invert_mm":1400}`)
+    expect inverts_in(raised) == "1400 1400 1350 1350" and grade_in(raised) == "1.0000 flat"
+    cleared = ann.patch("/pipes/P-2", `{"own_downstream_invert_mm":null}`)
+    expect inverts_in(cleared) == "1400 1400 null 1000" and grade_in(cleared) == "8.0000 ok"
+    expect inverts_in(ann.get("/pipes/P-1")) == "null 1300 null 1000"
+  })
+}
+
+test "what's worked out for a pipe can't be sent" {
+  with_pipe(ann => {
+    for field in [
+      "upstream_invert_mm", "downstream_invert_mm", "minimum_permille", "shortfall_mm",
+    ] {
+      new = json.object().put("code", "P-2").put("upstream", "A").put("downstream", "B")
+      expect ann.post("/pipes", new.put("length_mm", 1).put(field, 1500).finish()).status() == 400
+      expect ann.patch("/pipes/P-1", setting(field, 1500)).status() == 400
+    }
+  })
+}
+
+test "an own invert lies from its manhole's invert up to its rim" {
+  (end, lowest, highest) = each(("upstream", 1300, 3000), ("downstream", 1000, 2000))
+  with_pipe(ann => {
+    field = "own_{end}_invert_mm"
+    for invert in [lowest, highest, lowest - 1, highest + 1] {
+      is_inside = lowest <= invert <= highest
+      new = json.object().put("code", "P{invert}").put("upstream", "A").put("downstream", "B")
+      expect ann.post("/pipes", new.put("length_mm", 1).put(field, invert).finish()).status()
+        == if is_inside { 201 } else { 400 }
+      expect ann.patch("/pipes/P-1", setting(field, invert)).status()
+        == if is_inside { 200 } else { 400 }
+    }
+
+    expect ann.get("/pipes/P-1").int_at(field) == highest
+  })
+}
+
+test "a manhole's correction doesn't move an own invert, and can't leave one outside" {
+  (end, manhole) = each(("upstream", "/manholes/A"), ("downstream", "/manholes/B"))
+  with_pipe(ann => {
+    record_pipe(ann, between("P-2", "A", "B"))
+    pipe = ann.patch("/pipes/P-2", setting("own_{end}_invert_mm", 1500)).body
+    before = ann.get(manhole).body
+    for change in [`{"invert_mm":1501,"area_m2":9}`, `{"rim_mm":1499}`] {
+      refusal = ann.patch(manhole, change)
+      expect refusal.status() == 409
+      expect refusal.text_at("error")
+        == "Pipe P-2 has an own invert that would be outside this manhole."
+    }
+
+    expect ann.patch(manhole, `{"invert_mm":1501,"rim_mm":1499}`).status() == 400
+    expect ann.get(manhole).body == before
+    for change in [`{"invert_mm":1500,"rim_mm":1500}`, `{"invert_mm":-40}`] {
+      expect ann.patch(manhole, change).status() == 200 and ann.get("/pipes/P-2").body == pipe
+    }
+
+    // An own invert only holds back the manhole that it's in.
+    other = if end == "upstream" { "/manholes/B" } else { "/manholes/A" }
+    for path in [other, "/manholes/C"] {
+      expect ann.patch(path, `{"invert_mm":1600}`).status() == 200
+    }
   })
 }

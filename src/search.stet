@@ -92,6 +92,8 @@ fn fields() -> List<FieldOf<Searchable>> {
     column<Searchable>("street", :text).compared_by(column("street_key", :text), untrimmed_key),
     column("upstream_invert_mm", :int),
     column("downstream_invert_mm", :int),
+    column("own_upstream_invert_mm", :int),
+    column("own_downstream_invert_mm", :int),
     column("slope_permille", :decimal),
     column("minimum_permille", :decimal),
     column("shortfall_mm", :int),

@@ -1,4 +1,5 @@
 import fake_net
+import json
 import random
 import server/scenarios { Reply, TestClient }
 import server/test_db
@@ -150,6 +151,48 @@ test "results are sorted, and come a page at a time" with scenarios {
     first = sue.get("/pipes?sort=slope_permille&limit=3")
     expect codes_in(first) == "P3 P2 P4"
     expect codes_in(sue.get("/pipes?sort=slope_permille&after={first.text_at("next")}")) == "P1"
+  })
+}
+
+// Follows a search to its end, a pipe at a time.
+fn codes_by_pages(client: TestClient, sort: Str) -> Text {
+  var page = client.get("/pipes?sort={sort}&limit=1"), codes = codes_in(page)
+  while page.body.contains(`"next":`) {
+    page = client.get("/pipes?sort={sort}&limit=1&after={page.text_at("next")}")
+    codes.add(" {codes_in(page)}")
+  }
+
+  codes
+}
+
+test "a missing own invert is compared and sorted as a missing diameter is" with scenarios {
+  field = each("own_upstream_invert_mm", "own_downstream_invert_mm")
+  with_server(() => {
+    sue = signed_in("sue")
+    for code in ["A", "B"] { record_manhole(sue, code, 0) }
+    for code in ["P1", "P2", "P3", "P4"] { record_pipe(sue, between(code, "A", "B")) }
+    for (code, value) in [("P2", 300), ("P4", 200)] {
+      _ = sue.patch(
+        "/pipes/{code}",
+        json.object().put(field, value).put("diameter_mm", value).finish(),
+      )
+    }
+
+    for (filter, codes) in [
+      ("? = null", "P1 P3"),
+      ("? != null", "P2 P4"),
+      ("? < 300", "P4"),
+      ("? != 300", "P1 P3 P4"),
+      ("not ? in (0, 200)", "P1 P2 P3"),
+    ] {
+      for name in [field, "diameter_mm"] {
+        expect codes_in(find(sue, filter.replace("?", name))) == codes
+      }
+    }
+
+    for sign in ["", "-"] {
+      expect codes_by_pages(sue, "{sign}{field}") == codes_by_pages(sue, "{sign}diameter_mm")
+    }
   })
 }
 

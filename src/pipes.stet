@@ -167,6 +167,29 @@ fn check_end(edit tx: Tx, end: End, code: Code, own_invert: Elevation?) {
   }
 }
 
+// An own invert was measured in one manhole, so it can't follow its end to another unless it's sent
+// again.
+fn check_moved_ends(recorded: Pipe, patch: Patch<Pipe>) {
+  corrected = patch.applied_to(recorded)
+
+  // This has only the own inverts that the patch sends, so any other in `corrected` was kept.
+  sent = patch.applied_to(Pipe {
+    ..recorded,
+    own_upstream_invert_mm: none,
+    own_downstream_invert_mm: none,
+  })
+
+  keeps_upstream = corrected.own_upstream_invert_mm != sent.own_upstream_invert_mm
+  keeps_downstream = corrected.own_downstream_invert_mm != sent.own_downstream_invert_mm
+  if (keeps_upstream and corrected.upstream != recorded.upstream)
+      or (keeps_downstream and corrected.downstream != recorded.downstream) {
+    fail error.bad_request(
+      "To move an end that has its own invert, send that own invert too, as a number or null.",
+      code: "own_invert_needed",
+    )
+  }
+}
+
 fn show_pipe(_: SignedIn<Text>, edit tx: Tx, code: Code) -> Graded { graded_pipe(edit tx, code) }
 
 fn add_pipe(recorder: Recorder, edit tx: Tx, new: Pipe) -> Created<Graded> {
@@ -183,6 +206,7 @@ fn correct_pipe(recorder: Recorder, edit tx: Tx, code: Code, patch: Patch<Pipe>)
   recorded = error.found(tx.find<Stored>(access.pipes(), code))
   corrected = patch.applied_to(recorded.pipe)
   error.check(corrected.code == code, "A pipe's code can't be changed.", code: "code_is_fixed")
+  check_moved_ends(recorded.pipe, patch)
   check_ends(edit tx, corrected)
   tx.save(access.pipes_for(recorder), recorded, Stored.of(corrected))
   graded_pipe(edit tx, code)

@@ -194,3 +194,39 @@ test "a manhole's correction doesn't move an own invert, and can't leave one out
     }
   })
 }
+
+test "an end that has an own invert only moves if that's sent too" {
+  (end, at, other) = each(("upstream", "A", "downstream"), ("downstream", "B", "upstream"))
+  own = "own_{end}_invert_mm"
+  value = each("1500", "1300", "null")
+  with_pipe(ann => {
+    before = ann.patch("/pipes/P-1", setting(own, 1500)).body
+    move = "\"{end}\":\"C\""
+    for (rest, refusal) in [
+      (Text(""), "own_invert_needed"),  // though 1500 would fit in C
+      (",\"own_{other}_invert_mm\":null", "own_invert_needed"),
+      (",\"{own}\":1299", "own_invert_outside"),
+    ] {
+      reply = ann.patch("/pipes/P-1", "\{{move}{rest}}")
+      expect reply.status() == 400 and reply.text_at("code") == refusal
+    }
+
+    // Naming the manhole that it's in isn't a move, and the other end is free to go.
+    expect ann.patch("/pipes/P-1", json.object().put(end, at).finish()).body == before
+    expect ann.patch("/pipes/P-1", json.object().put(other, "C").finish()).int_at(own) == 1500
+    expect ann.patch("/pipes/P-1", `{"upstream":"A","downstream":"B"}`).body == before
+
+    moved = ann.patch("/pipes/P-1", "\{{move},\"{own}\":{value}}")
+    expect moved.text_at(end) == "C" and moved.json_at(own) == value
+  })
+}
+
+test "swapping a pipe's ends moves both" {
+  with_pipe(ann => {
+    _ = ann.patch("/pipes/P-1", `{"own_upstream_invert_mm":1500,"own_downstream_invert_mm":1400}`)
+    swap = `{"upstream":"B","downstream":"A","own_upstream_invert_mm":1400`
+    expect ann.patch("/pipes/P-1", swap + "}").text_at("code") == "own_invert_needed"
+    expect inverts_in(ann.patch("/pipes/P-1", swap + `,"own_downstream_invert_mm":1500}`))
+      == "1400 1400 1500 1500"
+  })
+}

@@ -96,6 +96,7 @@ pub Migrations is db.Schema {
           permille numeric(8, 4) not null check (permille between 0 and 1000))
         """,
     ),
+    // An older build would correct a manhole past an own invert, so it mustn't start.
     db.step(
       "add_own_inverts",
       """
@@ -103,6 +104,6 @@ pub Migrations is db.Schema {
           add column own_upstream_invert_mm bigint,
           add column own_downstream_invert_mm bigint
         """,
-    ),
+    ).block_rollback(),
   ]
 }

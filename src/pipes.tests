@@ -230,3 +230,31 @@ test "swapping a pipe's ends moves both" {
       == "1400 1400 1500 1500"
   })
 }
+
+test "if a manhole's correction would shut out an own invert that's set at once, just one happens" {
+  set_time_limit(2m)
+  correction = each(`{"invert_mm":1501}`, `{"rim_mm":1499}`)
+  (path, body, success) = each(
+    ("/pipes/P-1", `{"own_upstream_invert_mm":1500}`, 200),
+    ("/pipes/P-1", `{"downstream":"C","own_downstream_invert_mm":1500}`, 200),
+    (
+      "/pipes",
+      `{"code":"P-2","upstream":"B","downstream":"A","length_mm":1,"own_downstream_invert_mm":1500}`,
+      201,
+    ),
+  )
+  with_pipe(ann => {
+    bo = joined("bo", :surveyor)
+    manhole = if body.contains(`"C"`) { "/manholes/C" } else { "/manholes/A" }
+    statuses = simulate(only: [], () => tasks.map_index(2, i => {
+      if i == 0 { return bo.patch(manhole, correction).status() }
+      if path == "/pipes" { ann.post(path, body).status() } else { ann.patch(path, body).status() }
+    }))
+
+    expect statuses == [200, 400] or statuses == [409, success]
+    shown = ann.get(manhole)
+    has_room = shown.int_at("invert_mm") <= 1500 <= shown.int_at("rim_mm")
+    expect has_room == (statuses[0] == 409)
+    expect has_room == ann.get("/pipes").body.contains(`invert_mm":1500`)
+  })
+}

@@ -6,6 +6,7 @@ import server/sheets
 import server/verbs { Verbs }
 import ./access { Analyst }
 import ./pipes { Graded, Measured }
+import ./search
 
 pub fn add_routes(edit router: http.Router<Text>) {
   // The sheet is sorted and written in memory, and a city's can need more than the usual limits.
@@ -14,16 +15,17 @@ pub fn add_routes(edit router: http.Router<Text>) {
   })
 }
 
-fn download(_: Analyst, request: Request) -> Response {
+// A blank filter lists every flagged pipe.
+data Wanted is http.Query { filter: Text = "" }
+
+fn download(_: Analyst, request: Request, wanted: Wanted) -> Response {
   claim before sheet_of(written) {
     last Flagged.worst_first(_) returned listed and identical(listed, written)
   }
 
   // Reading in batches lets other requests have their turns, and keeps only the flagged pipes.
   var flagged = Flagged {}
-  db.each_batch("select * from {pipes.measured()} order by code", (batch: List<Measured>) => {
-    flagged.add(batch)
-  })
+  db.each_batch(search.all_found(wanted.filter), batch => flagged.add(batch))
 
   rows = flagged.worst_first()
   sheets.download("flagged-pipes.csv", request.compute(() => sheet_of(rows)))

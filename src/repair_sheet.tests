@@ -2,17 +2,21 @@ import tasks
 import server/scenarios { TestClient, set_peer, wait }
 import ./main { with_server }
 import ./manholes { record_manhole }
+import ./minimum_grade { put_minimums }
 import ./people { joined }
 import ./pipes { Pipe, between, record_pipe }
-import ./search { record_town }
+import ./search { find, record_town }
 import ./sign_in { signed_in }
 import ./fields { Code, Name }
 
 with scenarios
 
 // Returns each row's cells, joined by bars.
-pub fn sheet_for(client: TestClient) -> List<Text> {
-  csv.rows(client.get("/flagged.csv").body.trim_prefix("\u{feff}"), ',').map(row => row.join("|"))
+pub fn sheet_for(client: TestClient, filter: Str? = none) -> List<Text> {
+  query: Text = if filter is some(text) { "?filter={text.percent_encode()}" } else { "" }
+  reply = client.get("/flagged.csv{query}")
+  expect reply.status() == 200
+  csv.rows(reply.body.trim_prefix("\u{feff}"), ',').map(row => row.join("|"))
 }
 
 test "the spreadsheet has the flagged pipes and no others, worst first" {
@@ -37,6 +41,91 @@ test "the spreadsheet follows a corrected invert and a new minimum" {
     _ = sue.patch("/manholes/D", `{"invert_mm":250}`)
     _ = sue.put("/minimum-grade", `{"permille":2}`)
     expect sheet_for(sue)[1..] == ["P4|flat|1.0000||||50000|D|250|E|200|2.0000|50"]
+  })
+}
+
+test "a filter keeps the flagged pipes that a search finds, in the spreadsheet's own order" {
+  with_server(() => {
+    sue = signed_in("sue")
+    record_town(sue)
+    [heading, p3, p2] = sheet_for(sue) else panic("two pipes are flagged")
+    for filter in ["", "  ", `material = "CLAY"`, "diameter_mm != 1"] {
+      expect sheet_for(sue, filter) == [heading, p3, p2]
+    }
+
+    for filter in [
+      `street = " oak STREET"`,
+      `code in ("p1", "p2")`,
+      `flag = "ok" or shortfall_mm = 150`,
+    ] {
+      expect sheet_for(sue, filter) == [heading, p2]
+    }
+
+    expect sheet_for(sue, `flag = "ok"`) == [heading]
+    for ignored in ["sort=code", "sort=colour", "limit=1"] {
+      expect sue.get("/flagged.csv?{ignored}").body == sue.get("/flagged.csv").body
+    }
+  })
+}
+
+// A filter with this many comparisons.
+fn long_filter(terms: Size) -> Text { List.filled_by(terms, i => "length_mm != {i}").join(" and ") }
+
+test "the spreadsheet refuses just the filters that a search does, in the same words" {
+  with_server(() => {
+    sue = signed_in("sue")
+    record_town(sue)
+    refused: [Text] = [
+      `flag = "reversed"`,
+      "slope_permille <",
+      "colour = 1",
+      `shortfall_mm = "long"`,
+      "street = \"\u{0}\"",
+      "not ".repeat(200) + "true",
+      long_filter(501),
+    ]
+
+    for filter in refused {
+      (search, sheet) =
+        (find(sue, filter), sue.get("/flagged.csv?filter={filter.percent_encode()}"))
+      expect search.status() == 400 and sheet.status() == 400 and sheet.body == search.body
+    }
+
+    expect find(sue, long_filter(500)).status() == 200
+    expect sheet_for(sue, long_filter(500)) == sheet_for(sue)
+    expect joined("ann", :surveyor).get("/flagged.csv?filter=colour").status() == 403
+  })
+}
+
+test "a filtered download goes by the list and the own inverts of one moment" {
+  with_server(() => {
+    sue = signed_in("sue")
+    for code in ["A", "B"] { record_manhole(sue, code, 0) }
+    record_pipe(sue, Pipe {
+      ..between("P1", "A", "B"),
+      diameter_mm: 300,
+      own_upstream_invert_mm: 50,
+    })
+
+    // The pipe is 450 short, then 50, and then 100. Its last invert and its first minimum would
+    // make it 500 short, and a filter that ran before the row was read would let in the 50.
+    for half_seconds in 0..16 {
+      _ = put_minimums(sue, 0, [(300, 10)])
+      _ = sue.patch("/pipes/P1", `{"own_upstream_invert_mm":50}`)
+      set_peer("sql", :slow(1s))
+      (sheet, _) = tasks.all(
+        () => sheet_for(sue, "shortfall_mm > 50"),
+        () => {
+          wait(250ms + 500ms * half_seconds)
+          set_peer("sql", :ok)
+          expect put_minimums(sue, 0, [(200, 2)]).status() == 200
+          expect sue.patch("/pipes/P1", `{"own_upstream_invert_mm":0}`).status() == 200
+        },
+      )
+
+      expect sheet[1..].join("\n") is "P1|flat|1.0000|||300|50000|A|50|B|0|10.0000|450" | ""
+        | "P1|flat|0.0000|||300|50000|A|0|B|0|2.0000|100"
+    }
   })
 }
 

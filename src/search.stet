@@ -28,6 +28,11 @@ pub fn results(edit tx: Tx, search: Search, wanted: PageRequest) -> Page<Graded>
   Page { items: page.items.map(pipe => pipe.graded()), next: page.next }
 }
 
+// Every pipe that the filter finds, in order of code.
+pub fn all_found(filter: Str) -> sql.Statement<Measured> {
+  query(Search { filter }).select<Measured>()
+}
+
 // Fails with 400 if the search couldn't be run.
 pub fn validate(search: Search) { _ = query(search) }
 

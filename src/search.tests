@@ -46,7 +46,7 @@ pub fn codes_in(page: Reply) -> Text {
   List.filled_by(page.int_at("items.size"), i => page.text_at("items.{i}.code")).join(" ")
 }
 
-fn find(client: TestClient, filter: Str, rest: Str = "") -> Reply {
+pub fn find(client: TestClient, filter: Str, rest: Str = "") -> Reply {
   client.get("/pipes?filter={filter.percent_encode()}{rest}")
 }
 

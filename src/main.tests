@@ -40,13 +40,22 @@ pub fn change_rows(statement: sql.Statement) {
 
 const manhole_count = 5
 
-data ModelPipe { from: Int, to: Int, length: Int }
+data ModelPipe {
+  from: Int,
+  to: Int,
+  length: Int,
+  diameter: Int? = none,
+  own_from: Int? = none,
+  own_to: Int? = none,
+}
 
 data Model {
   inverts: List<Int> = List.filled(manhole_count, 0),
+  rims: List<Int> = List.filled(manhole_count, 10_000_000),
   areas: List<Int> = List.filled(manhole_count, 0),
   pipes: List<ModelPipe?> = List.filled(7, none),  // P0 to P6, if they're recorded
-  minimum: Int = 5,
+  town_minimum: Int = 5,
+  by_diameter: List<(Int, Int)> = [],  // as it was sent
 }
 
 fn Model.recorded(self) -> List<(Int, ModelPipe)> {
@@ -58,7 +67,21 @@ fn Model.recorded(self) -> List<(Int, ModelPipe)> {
   found
 }
 
-fn Model.fall(self, pipe: ModelPipe) -> Int { @inverts[pipe.from] - @inverts[pipe.to] }
+fn Model.top(self, pipe: ModelPipe) -> Int { pipe.own_from else @inverts[pipe.from] }
+fn Model.bottom(self, pipe: ModelPipe) -> Int { pipe.own_to else @inverts[pipe.to] }
+fn Model.fall(self, pipe: ModelPipe) -> Int { @top(pipe) - @bottom(pipe) }
+
+fn Model.fits(self, pipe: ModelPipe) -> Bool {
+  [(pipe.from, @top(pipe)), (pipe.to, @bottom(pipe))].all(((at, invert)) => {
+    @inverts[at] <= invert <= @rims[at]
+  })
+}
+
+fn Model.minimum(self, pipe: ModelPipe) -> Int {
+  diameter = pipe.diameter else return @town_minimum
+  reached = @by_diameter.filter(row => row.0 <= diameter)
+  reached.max_by(row => row.0).map(row => row.1) else @town_minimum
+}
 
 // In ten-thousandths of a part per thousand.
 fn Model.slope(self, pipe: ModelPipe) -> Int { @fall(pipe) * 10_000_000 / pipe.length }
@@ -70,12 +93,12 @@ fn Model.slope_text(self, pipe: ModelPipe) -> Text {
 
 fn Model.flag(self, pipe: ModelPipe) -> Str {
   if @fall(pipe) < 0 { return "reverse" }
-  if @fall(pipe) * 1000 < @minimum * pipe.length { "flat" } else { "ok" }
+  if @fall(pipe) * 1000 < @minimum(pipe) * pipe.length { "flat" } else { "ok" }
 }
 
 fn Model.shortfall(self, pipe: ModelPipe) -> Int {
   var extra = 0
-  while (@fall(pipe) + extra) * 1000 < @minimum * pipe.length { extra += 1 }
+  while (@fall(pipe) + extra) * 1000 < @minimum(pipe) * pipe.length { extra += 1 }
   extra
 }
 
@@ -86,24 +109,46 @@ fn Model.leads(self, from: Int, to: Int, steps: Int = manhole_count) -> Bool {
   })
 }
 
+fn text_of(number: Int?, missing: Str = "null") -> Text {
+  number.map(n => Text("{n}")) else missing
+}
+
 fn Model.check_grades(self, client: TestClient) {
   listed = client.get("/pipes")
   expect listed.int_at("items.size") == @recorded().size
-  for i, (_, pipe) in @recorded() {
+  for i, (number, pipe) in @recorded() {
     expect listed.json_at("items.{i}.slope_permille") == @slope_text(pipe)
     expect listed.text_at("items.{i}.flag") == @flag(pipe)
-    expect listed.json_at("items.{i}.minimum_permille") == "{@minimum}.0000"
+    expect listed.json_at("items.{i}.minimum_permille") == "{@minimum(pipe)}.0000"
     expect listed.int_at("items.{i}.shortfall_mm") == @shortfall(pipe)
+    expect listed.json_at("items.{i}.own_upstream_invert_mm") == text_of(pipe.own_from)
+    expect listed.json_at("items.{i}.own_downstream_invert_mm") == text_of(pipe.own_to)
+    expect client.get("/pipes/P{number}").body == listed.json_at("items.{i}")
   }
 
   flagged =
     @recorded().filter(((_, pipe)) => @flag(pipe) != "ok").sorted_by(((_, pipe)) => @slope(pipe))
   found = client.get("/pipes?sort=slope_permille&filter={"flag != 'ok'".percent_encode()}")
-  expect codes_in(found) == flagged.map(((number, _)) => "P{number}").join(" ")
-  expect sheet_for(client)[1..] == flagged.map(((number, pipe)) => {
-    ends = "M{pipe.from}|{@inverts[pipe.from]}|M{pipe.to}|{@inverts[pipe.to]}"
-    needs = "{@minimum}.0000|{@shortfall(pipe)}"
-    "P{number}|{@flag(pipe)}|{@slope_text(pipe)}||||{pipe.length}|{ends}|{needs}"
+  expect codes_in(found) == codes_of(flagged)
+  expect sheet_for(client)[1..] == @sheet_of(flagged)
+
+  by_need = @recorded().sorted_by(((_, pipe)) => (@minimum(pipe), -@shortfall(pipe)))
+  expect codes_in(client.get("/pipes?sort=minimum_permille,-shortfall_mm,code"))
+    == codes_of(by_need)
+  expect sheet_for(client, "shortfall_mm < 250 or own_upstream_invert_mm != null")[1..]
+    == @sheet_of(flagged.filter(((_, pipe)) => @shortfall(pipe) < 250 or pipe.own_from is not none))
+}
+
+fn codes_of(listed: [(Int, ModelPipe)]) -> Text {
+  listed.map(((number, _)) => "P{number}").join(" ")
+}
+
+fn Model.sheet_of(self, listed: [(Int, ModelPipe)]) -> List<Text> {
+  listed.map(((number, pipe)) => {
+    size = "{text_of(pipe.diameter, "")}|{pipe.length}"
+    ends = "M{pipe.from}|{@top(pipe)}|M{pipe.to}|{@bottom(pipe)}"
+    needs = "{@minimum(pipe)}.0000|{@shortfall(pipe)}"
+    "P{number}|{@flag(pipe)}|{@slope_text(pipe)}|||{size}|{ends}|{needs}"
   })
 }
 
@@ -126,42 +171,111 @@ fn Model.check_drainage(self, client: TestClient) {
   expect client.get("/loops").json_at("items") == "[{loops.join(",")}]"
 }
 
-// Makes a random change to both the service and the model. The few values make ties, level pipes
-// and pipes at exactly the minimum common.
+// ## Random changes
+// Each is made to both the service and the model. The few values make ties, level pipes, pipes at
+// exactly their minimum and own inverts at a floor or a rim common.
+
+fn any_level(edit rng: random.Rng) -> Int { rng.below(6) * 125 - 250 }
+fn any_minimum(edit rng: random.Rng) -> Int { [0, 2, 5, 10][rng.below(4)] }
+
+fn Model.correct_manhole(edit self, client: TestClient, edit rng: random.Rng) {
+  at = rng.below(manhole_count)
+  var next = copy self
+  (next.inverts[at], next.areas[at]) = (any_level(edit rng), rng.below(1_000_000_001))
+  next.rims[at] = any_level(edit rng) + 375
+  body = json.object().put("invert_mm", next.inverts[at]).put("rim_mm", next.rims[at])
+  reply = client.patch("/manholes/M{at}", body.put("area_m2", next.areas[at]).finish())
+
+  outside = @recorded().filter(((_, pipe)) => not next.fits(pipe))
+  if next.inverts[at] > next.rims[at] {
+    expect reply.status() == 400
+  } else if not outside.is_empty() {
+    expect reply.status() == 409
+    expect outside.any(((number, _)) => reply.text_at("error").contains("P{number}"))
+  } else {
+    expect reply.status() == 200
+    self = next
+  }
+}
+
+fn Model.set_minimums(edit self, client: TestClient, edit rng: random.Rng) {
+  @town_minimum = any_minimum(edit rng)
+  var body = "\"permille\":{@town_minimum}"
+  if rng.below(4) > 0 {
+    var diameters: List<Int> = [90, 150, 200, 1000]
+    rng.shuffle(edit diameters)
+    @by_diameter.clear()
+    for from in diameters[..rng.below(5)] { @by_diameter.push((from, any_minimum(edit rng))) }
+    rows = @by_diameter.map(row => "\{\"from_diameter_mm\":{row.0},\"permille\":{row.1}}")
+    body.add(",\"by_diameter\":[{rows.join(",")}]")
+  }
+
+  expect client.put("/minimum-grade", "\{{body}}").status() == 200
+}
+
+// None leaves the field out, and `some(none)` sends a null.
+fn any_own_invert(edit rng: random.Rng) -> Int?? {
+  match rng.below(5) {
+    0 | 1 => none
+    2 => some(none)
+    else => some(some(any_level(edit rng) + 250))
+  }
+}
+
+fn Model.send_pipe(edit self, client: TestClient, number: Int, edit rng: random.Rng) {
+  before = copy @pipes[number]
+  (sent_from, sent_to) = (any_own_invert(edit rng), any_own_invert(edit rng))
+  var pipe = ModelPipe {
+    from: rng.below(manhole_count),
+    to: rng.below(manhole_count),
+    length: [25_000, 30_000, 50_000][rng.below(3)],
+    diameter: [89, 150, 199, 200, 1200].get(rng.below(6)),
+  }
+
+  var leaves_invert_behind = false
+  if before is some(was) {
+    if rng.below(3) == 0 { pipe.from = was.from }
+    if rng.below(3) == 0 { pipe.to = was.to }
+    (pipe.own_from, pipe.own_to) = (was.own_from, was.own_to)
+    leaves_invert_behind = (pipe.from != was.from
+        and was.own_from is not none
+        and sent_from is none)
+      or (pipe.to != was.to and was.own_to is not none and sent_to is none)
+  }
+
+  var body = "\"code\":\"P{number}\",\"upstream\":\"M{pipe.from}\",\"downstream\":\"M{pipe.to}\""
+  body.add(",\"length_mm\":{pipe.length},\"diameter_mm\":{text_of(pipe.diameter)}")
+  if sent_from is some(own) {
+    pipe.own_from = own
+    body.add(",\"own_upstream_invert_mm\":{text_of(own)}")
+  }
+
+  if sent_to is some(own) {
+    pipe.own_to = own
+    body.add(",\"own_downstream_invert_mm\":{text_of(own)}")
+  }
+
+  (reply, success) = if before is none {
+    (client.post("/pipes", "\{{body}}"), 201)
+  } else {
+    (client.patch("/pipes/P{number}", "\{{body}}"), 200)
+  }
+
+  is_sound = pipe.from != pipe.to and @fits(pipe) and not leaves_invert_behind
+  expect reply.status() == if is_sound { success } else { 400 }
+  if is_sound { @pipes[number] = pipe }
+}
+
 fn Model.change(edit self, client: TestClient, edit rng: random.Rng) {
-  (at, number) = (rng.below(manhole_count), rng.below(@pipes.size))
+  number = rng.below(@pipes.size)
   match rng.below(12) {
-    0..=2 => {
-      (@inverts[at], @areas[at]) = (rng.below(6) * 125 - 250, rng.below(1_000_000_001))
-      body = json.object().put("invert_mm", @inverts[at]).put("area_m2", @areas[at])
-      expect client.patch("/manholes/M{at}", body.finish()).status() == 200
-    }
-    3 => {
-      @minimum = [0, 2, 5, 10][rng.below(4)]
-      expect client.put("/minimum-grade", "\{\"permille\":{@minimum}}").status() == 200
-    }
+    0..=2 => @correct_manhole(client, edit rng)
+    3 => @set_minimums(client, edit rng)
     4 => {
       status = client.delete("/pipes/P{number}").status()
       expect status == if @pipes[number].take() is none { 404 } else { 204 }
     }
-    else => {
-      pipe = ModelPipe {
-        from: at,
-        to: rng.below(manhole_count),
-        length: [25_000, 30_000, 50_000][rng.below(3)],
-      }
-
-      ends = json.object().put("upstream", "M{pipe.from}").put("downstream", "M{pipe.to}")
-      body = ends.put("code", "P{number}").put("length_mm", pipe.length).finish()
-      (reply, success) = if @pipes[number] is none {
-        (client.post("/pipes", body), 201)
-      } else {
-        (client.patch("/pipes/P{number}", body), 200)
-      }
-
-      expect reply.status() == if pipe.from == pipe.to { 400 } else { success }
-      if pipe.from != pipe.to { @pipes[number] = pipe }
-    }
+    else => @send_pipe(client, number, edit rng)
   }
 }
 
@@ -173,7 +287,7 @@ test "slopes, flags, totals, loops and the spreadsheet follow every change" (see
     for at in reverse 0..manhole_count { record_manhole(sue, "M{at}", 0) }
     var model = Model {}, rng = random.new(seed)
     for _ in 0..8 {
-      for _ in 0..4 { model.change(sue, edit rng) }
+      for _ in 0..7 { model.change(sue, edit rng) }
       model.check_grades(sue)
       model.check_drainage(sue)
     }

@@ -9,6 +9,7 @@ large as allowed.
 import csv
 import io
 import json
+import math
 import os
 import subprocess
 import time
@@ -47,8 +48,12 @@ def wait_until_up():
     raise SystemExit("the server didn't start")
 
 
+def run_sql(statements):
+    subprocess.run(["psql", os.environ["DATABASE_URL"], "-q", "-v", "ON_ERROR_STOP=1", "-c", statements], check=True)
+
+
 def fill_database():
-    subprocess.run(["psql", os.environ["DATABASE_URL"], "-q", "-v", "ON_ERROR_STOP=1", "-c", f"""
+    run_sql(f"""
         create function pg_temp.code(prefix text, n int) returns text
           return prefix || '-' || lpad(n::text, 37, '0');
         insert into manhole
@@ -56,13 +61,13 @@ def fill_database():
         analyze manhole;
         insert into pipe
           select pg_temp.code('P' || step, n), pg_temp.code('MH', n), pg_temp.code('MH', n + step),
-            30000 + n % 40 * 1000, 300, repeat('c', 100), repeat('c', 100),
+            30000 + n % 40 * 1000, 1 + n % 600, repeat('c', 100), repeat('c', 100),
             rpad('Street ' || n / 10, 100, '.'), rpad('street ' || n / 10, 100, '.')
           from generate_series(1, 2) step, generate_series(1, {MANHOLES} - step) n;
         insert into pipe (code, upstream, downstream, length_mm)
           values ('BACK', pg_temp.code('MH', {LOOP}), pg_temp.code('MH', 1), 1000);
         analyze pipe
-        """], check=True)
+        """)
 
 
 def check_routes():
@@ -110,6 +115,32 @@ def check_sheets():
     assert check_sheet(0) == 1
 
 
+def check_own_sizes_and_ends():
+    """Uses the longest list of minimums, has every bypass drop into its manhole, and filters."""
+    rows = [{"from_diameter_mm": 10 * i, "permille": i / 1000} for i in range(50, 0, -1)]
+    call("/minimum-grade", {"permille": 1, "by_diameter": rows}, "PUT")
+    run_sql("update pipe set own_downstream_invert_mm = 1 - right(downstream, 37)::int where code like 'P2-%'")
+
+    # Each pipe but BACK now falls a millimetre.
+    expected = []
+    for step in (1, 2):
+        for n in range(1, MANHOLES - step + 1):
+            length, diameter = 30000 + n % 40 * 1000, 1 + n % 600
+            minimum = Fraction(1) if diameter < 10 else Fraction(min(diameter // 10, 50), 1000)
+            shortfall = math.ceil(minimum * length / 1000) - 1
+            if shortfall > 0 and (step == 2 or diameter < 400):
+                expected.append((10_000_000 // length, f"P{step}-{n:037}", minimum, shortfall))
+    assert len(expected) > PIPES // 4
+
+    query = urllib.parse.urlencode({"filter": "own_downstream_invert_mm != null or diameter_mm < 400"})
+    assert sorted(expected) == [
+        (Fraction(row["slope_permille"]) * 10_000, row["code"], Fraction(row["minimum_permille"]), int(row["shortfall_mm"]))
+        for row in csv.DictReader(io.StringIO(call(f"/flagged.csv?{query}")))]
+
+    worst = get("/pipes", sort="-shortfall_mm")["items"]
+    assert [pipe["shortfall_mm"] for pipe in worst[:2]] == [1000, max(row[3] for row in expected)]
+
+
 login = {"email": "sue@example.com", "password": "a long password"}
 settings = {
     "SUPERVISOR_EMAIL": login["email"],
@@ -124,6 +155,7 @@ try:
     headers["authorization"] = "Bearer " + json.loads(call("/login", login))["token"]
     check_routes()
     check_sheets()
+    check_own_sizes_and_ends()
 finally:
     server.terminate()
     server.wait()

@@ -77,7 +77,7 @@ pub fn measured() -> sql.Rows<Measured> {
     join {access.manholes()} below on below.code = pipe.downstream
     cross join (
       select (select permille from {access.minimum_grade()}) as town_permille,
-        array(select from_diameter_mm from {access.by_diameter()} order by from_diameter_mm) as diameters,
+        array(select from_diameter_mm from {access.by_diameter()} order by 1) as diameters,
         array(select permille from {access.by_diameter()} order by from_diameter_mm) as permilles
     ) minimums
     """

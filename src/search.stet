@@ -74,7 +74,8 @@ fn searchable() -> sql.Rows<Searchable> {
         else 'ok'
       end as flag,
       greatest(
-        ceil(minimum_permille * length_mm * 0.001)::bigint - (upstream_invert_mm - downstream_invert_mm),
+        ceil(minimum_permille * length_mm * 0.001)::bigint
+          - (upstream_invert_mm - downstream_invert_mm),
         0) as shortfall_mm
     from (
       select *,

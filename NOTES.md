@@ -1,7 +1,7 @@
 # Notes
 
 ## Open questions about the spec
-None.
+- Where does a flagged pipe belong in the ranked spreadsheet if its upstream manhole is on a loop? The ticket doesn't say, and that manhole has no total (rule 4). For now the pipe is listed with an empty area, after every pipe that has one, even an area of 0. So a trunk sewer that's on a loop is at the bottom until the loop is mended. The other choice is to put such pipes first.
 
 ## Rules that must always hold
 1. A pipe's slope is its fall over its length in parts per thousand, and its sign always matches the difference between its inverts. A fall of one millimetre is never shown as level.
@@ -16,6 +16,8 @@ None.
 10. A pipe's own invert is never below its manhole's invert or above its rim, even when crews write at the same time.
 11. A pipe is flagged exactly when its shortfall is above 0, and has the same slope, minimum, shortfall and flag when it's looked up, searched for or downloaded.
 12. A survey that was recorded before there were own inverts and minimums by diameter keeps every slope and flag until someone uses those.
+13. Ranking the spreadsheet never changes which pipes are listed, or a cell that they already had.
+14. In the ranked spreadsheet, no pipe is above one that drains a larger area.
 
 ## Other rules
 - A manhole's or a pipe's code is 1 to 40 capitals, digits, `-`, `_` or `.`, and begins with a capital or a digit. It can't be changed. Recording one again gets 409, so a repeated request never adds a second row.
@@ -40,7 +42,9 @@ None.
 - A filter's codes match in any case, but a code is recorded, and named in a route's path, in capitals. Codes are in the order of those capitals, so `_` comes after the letters.
 - A search that names a flag that doesn't exist can't be saved. One that's already saved can be listed and removed, and running it gets 400.
 - A saved search is private, even from supervisors, and its name is unique among its owner's. Its id is random, so that it tells nothing of other people's searches.
-- The spreadsheet refuses a filter just as a search does. It has one order, and ignores `sort`.
+- The spreadsheet refuses a filter just as a search does, and ignores `sort`. An empty `rank` is the same as none, and any other but `area`, in lower case, gets 400.
+- A ranked pipe's area is the total of its upstream manhole as it was recorded, for a reverse pipe too. Each pipe that leaves a manhole shows all of its total, and a filter changes no area. The areas and the other cells are of the same moment.
+- Ranked pipes that have the same area, or have none, are in the spreadsheet's usual order: the lowest slope first, and then by code.
 - The spreadsheet is CSV. A cell that a spreadsheet would run as a formula, or a code or name that it would turn into a number or a date, such as 007 or SEP-1, begins with `'`. Months are only known by their English names.
 - A mailed code works once. An invitation's lasts a week, and a forgotten password's an hour. While a code is unused, asking for another within ten minutes sends nothing.
 - Anyone who knows an invited address can ask for a new code, and so renew the invitation without end. The code goes only to that mailbox, and lasts a week again. Once it has expired, only a supervisor can invite them again. A new code ends the one before it.

@@ -4,7 +4,7 @@ must only panic explicitly
 
 import graph { Graph }
 
-part loop_search
+part all_totals, loop_search
 
 pub type Area = Int where 0 <= it <= 1_000_000_000  // square metres
 

@@ -2,8 +2,11 @@ fn network(take areas: List<Area>, pipes: [(Int, Int)]) -> Network {
   Network.of(areas, pipes.map(((from, to)) => Link { from, to })) else panic("a bad test network")
 }
 
+// Works them out one at a time and all at once, which have to agree.
 fn Network.totals(self) -> List<Int?> {
-  List.filled_by(@areas.size, manhole => @accumulated_area(manhole))
+  each_alone = List.filled_by(@areas.size, manhole => @accumulated_area(manhole))
+  expect @accumulated_areas() == each_alone
+  each_alone
 }
 
 test "area adds up along a line, and a manhole with no pipes has its own" {
@@ -52,3 +55,19 @@ test "two manholes share a loop exactly when each drains to the other" (pipes: L
     }
   }
 }
+
+test "all the totals at once count each manhole upstream once" (pipes: List<(Few, Few)>) {
+  areas: List<Area> = [1, 10, 100, 1000, 10_000, 100_000]
+
+  // Most random networks are one big loop, so try each with fewer pipes too.
+  for count in 0..=min(pipes.size, 12) {
+    leads = routes(pipes[..count])
+    totals = network(areas, pipes[..count].map(((from, to)) => (Int(from), Int(to)))).totals()
+    for at in 0..6 {
+      upstream = [0, 1, 2, 3, 4, 5].filter(other => other == at or leads[other][at])
+      expect totals[at] == if leads[at][at] { none } else { upstream.sum(other => areas[other]) }
+    }
+  }
+}
+
+test "a network with no manholes has no totals" { expect network([], []).totals() == [] }

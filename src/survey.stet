@@ -107,6 +107,34 @@ fn Survey.catchment(self, network: Network, number: Size) -> Catchment {
   }
 }
 
+// ## Every total at once
+
+// Whether this is the manhole's total, or is none because it's on a loop.
+pub spec fn Survey.is_total(self, code: Str, total: Int?) -> Bool {
+  if total is some(area) {
+    not @is_on_loop(code) and area == @area_through(code)
+  } else {
+    @is_on_loop(code)
+  }
+}
+
+// Each manhole's total, by its code. For more than a page, this is far quicker than `catchments`.
+pub fn Survey.totals(self) -> Map<Text, Int?>? {
+  claim (result is not none) == @is_sound()
+  claim if result is some(totals) {
+    (every manhole in @manholes { totals.has(manhole.code) })
+      and every code, total in totals { @is_total(code, total) }
+  }
+
+  numbered = try @numbered()
+  var totals = Map<Text, Int?>()
+  for number, total in numbered.network.accumulated_areas() {
+    totals[@manholes[number].code] = total
+  }
+
+  totals
+}
+
 // ## Numbering
 
 // A manhole's number in the network is its place in the survey, and so is a pipe's.

@@ -19,6 +19,13 @@ test "there are no totals if a code is repeated, or names no manhole" {
   expect survey_of([], []).catchments([]) is not none
 }
 
+test "every total at once goes by the codes too, and a manhole on a loop has none" {
+  recorded = survey_of([("C", 100), ("D", 1000), ("A", 1), ("B", 10)], ["BC", "AB", "CB", "CD"])
+  totals = recorded.totals() else panic("the survey is sound")
+  expect totals.keys() == ["C", "D", "A", "B"] and totals.values() == [none, 1111, 1, none]
+  expect survey_of([("A", 1)], ["AB"]).totals() is none
+}
+
 test "loops that share a manhole are one, and a pipe between two loops is in neither" {
   manholes: [(Str, Area)] = [("A", 1), ("B", 1), ("C", 1), ("D", 1), ("E", 1), ("F", 1)]
   recorded = survey_of(manholes, ["FA", "AF", "FC", "CF", "CD", "DB", "BD", "BE"])

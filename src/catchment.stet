@@ -20,7 +20,7 @@ pub fn add_routes(edit router: http.Router<Text>) {
   })
 }
 
-fn load(edit tx: Tx) -> Survey {
+pub fn load(edit tx: Tx) -> Survey {
   Survey {
     manholes: tx.all<Node>("select code, area_m2 from {access.manholes()} order by code"),
     pipes: tx.all<Edge>("select code, upstream, downstream from {access.pipes()} order by code"),
@@ -71,7 +71,7 @@ fn catchments_in(recorded: Survey, codes: [Text], request: Request) -> List<Catc
   request.compute(() => recorded.catchments(codes) else unsound())
 }
 
-fn unsound() -> never {
+pub fn unsound() -> never {
   panic("each manhole that's named is in the same snapshot, once")
 }
 

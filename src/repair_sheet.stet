@@ -5,8 +5,10 @@ import server/http { Request, Response }
 import server/sheets
 import server/verbs { Verbs }
 import ./access { Analyst }
+import ./catchment { unsound }
 import ./pipes { Graded, Measured }
 import ./search
+import ./survey { Survey }
 
 pub fn add_routes(edit router: http.Router<Text>) {
   // The sheet is sorted and written in memory, and a city's can need more than the usual limits.
@@ -15,20 +17,53 @@ pub fn add_routes(edit router: http.Router<Text>) {
   })
 }
 
+type Rank = area
+
 // A blank filter lists every flagged pipe.
-data Wanted is http.Query { filter: Text = "" }
+data Wanted is http.Query { filter: Text = "", rank: Rank? }
 
 fn download(_: Analyst, request: Request, wanted: Wanted) -> Response {
+  sheet = match wanted.rank {
+    none => usual_sheet(request, wanted.filter)
+    some(:area) => ranked_sheet(request, wanted.filter)
+  }
+
+  sheets.download("flagged-pipes.csv", sheet)
+}
+
+fn usual_sheet(request: Request, filter: Str) -> csv.Writer {
   claim before sheet_of(written) {
     last Flagged.worst_first(_) returned listed and identical(listed, written)
   }
 
   // Reading in batches lets other requests have their turns, and keeps only the flagged pipes.
   var flagged = Flagged {}
-  db.each_batch(search.all_found(wanted.filter), batch => flagged.add(batch))
+  db.each_batch(search.all_found(filter), batch => flagged.add(batch))
 
   rows = flagged.worst_first()
-  sheets.download("flagged-pipes.csv", request.compute(() => sheet_of(rows)))
+  request.compute(() => sheet_of(rows))
+}
+
+fn ranked_sheet(request: Request, filter: Str) -> csv.Writer {
+  claim before ranked_sheet_of(written) {
+    last Flagged.worst_first(_) returned listed
+      and last catchment.load(_) returned loaded
+      and last largest_first(given, recorded) returned some(ranked)
+      and identical(given, listed)
+      and identical(recorded, loaded)
+      and identical(ranked, written)
+  }
+
+  // The pipes and the network have to be of one moment, and batches can't share their snapshot.
+  found = search.all_found(filter)
+  var flagged = Flagged {}
+  recorded = db.long_snapshot(edit flagged, (tx, kept) => {
+    kept.add(tx.all<Measured>(found))
+    catchment.load(edit tx)
+  })
+
+  rows = flagged.worst_first()
+  request.compute(() => ranked_sheet_of(largest_first(rows, recorded) else unsound()))
 }
 
 // ## Which pipes are listed
@@ -75,6 +110,49 @@ fn Flagged.worst_first(take self) -> List<Graded> {
   var rows = take @rows
   rows.sort_by_int(pipe => pipe.slope_permille.units)
   rows
+}
+
+// ## Ranking them by area
+
+// The area is none if the pipe's upstream manhole is on a loop.
+data Ranked { graded: Graded, area_m2: Int? }
+
+// A pipe that has no area goes after those that drain nothing.
+fn Ranked.place(self) -> Int {
+  if @area_m2 is some(area) { -area } else { 1 }
+}
+
+fn largest_first(rows: [Graded], recorded: Survey) -> List<Ranked>? {
+  claim (result is not none)
+    == (recorded.is_sound() and every row in rows { recorded.has_manhole(row.pipe.value.upstream) })
+  claim if result is some(ranked) { is_ranking(ranked, rows, recorded) }
+
+  totals = try recorded.totals()
+  var ranked = List<Ranked>()
+  for graded in rows {
+    ranked.push(Ranked { graded, area_m2: try totals.get(graded.pipe.value.upstream) })
+  }
+
+  ranked.sort_by_int(row => row.place())
+  ranked
+}
+
+spec fn is_ranking(ranked: [Ranked], rows: [Graded], recorded: Survey) -> Bool {
+  is_permutation(ranked.map(row => row.graded), rows)
+    and (every row in ranked {
+      recorded.is_total(row.graded.pipe.value.upstream, row.area_m2)
+    })
+    and every below in 0..ranked.size {
+      every above in 0..below { may_be_above(ranked[above], ranked[below], rows) }
+    }
+}
+
+// The larger area is above, any area is above none, and pipes that tie keep the order of `rows`.
+spec fn may_be_above(above: Ranked, below: Ranked, rows: [Graded]) -> Bool {
+  if above.area_m2 == below.area_m2 { return appears_before(rows, above.graded, below.graded) }
+  larger = above.area_m2 else return false
+  smaller = below.area_m2 else return true
+  larger > smaller
 }
 
 // ## How they're written
@@ -144,13 +222,37 @@ fn has_only_date_words(text: Str) -> Bool {
 }
 
 fn sheet_of(rows: [Graded]) -> csv.Writer {
-  var sheet = csv.Writer.for_people(',')
-  sheet.write_row(Column.all.map(column => Text(column.name)))
+  var sheet = blank_sheet()
+  for row in rows { write_pipe(edit sheet, row) }
+  sheet
+}
+
+fn ranked_sheet_of(rows: [Ranked]) -> csv.Writer {
+  var sheet = blank_sheet(last_heading: "accumulated_area_m2")
   for row in rows {
-    cells = Column.all.map(column => column.cell(row))
-    formats = Column.all.map(column => column.format_of(cells[Int(column)]))
-    sheet.write_row_with_nulls(cells, nulls: [], kinds: formats)
+    area: Text = if row.area_m2 is some(total) { "{total}" } else { "" }
+    write_pipe(edit sheet, row.graded, last_cell: area)
   }
 
   sheet
+}
+
+fn blank_sheet(last_heading: Str? = none) -> csv.Writer {
+  var headings = Column.all.map(column => Text(column.name))
+  if last_heading is some(heading) { headings.push(heading) }
+
+  var sheet = csv.Writer.for_people(',')
+  sheet.write_row(headings)
+  sheet
+}
+
+fn write_pipe(edit sheet: csv.Writer, graded: Graded, last_cell: Str? = none) {
+  var cells = Column.all.map(column => column.cell(graded))
+  var formats = Column.all.map(column => column.format_of(cells[Int(column)]))
+  if last_cell is some(cell) {
+    cells.push(cell)
+    formats.push(:general)
+  }
+
+  sheet.write_row_with_nulls(cells, nulls: [], kinds: formats)
 }

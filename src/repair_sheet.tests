@@ -1,7 +1,7 @@
 import tasks
-import server/scenarios { TestClient, set_peer, wait }
+import server/scenarios { Reply, TestClient, set_peer, wait }
 import ./main { with_server }
-import ./manholes { record_manhole }
+import ./manholes { post_manhole, record_manhole }
 import ./minimum_grade { put_minimums }
 import ./people { joined }
 import ./pipes { Pipe, between, record_pipe }
@@ -14,7 +14,14 @@ with scenarios
 // Returns each row's cells, joined by bars.
 pub fn sheet_for(client: TestClient, filter: Str? = none) -> List<Text> {
   query: Text = if filter is some(text) { "?filter={text.percent_encode()}" } else { "" }
-  reply = client.get("/flagged.csv{query}")
+  rows_in(client.get("/flagged.csv{query}"))
+}
+
+pub fn ranked_for(client: TestClient, filter: Str = "") -> List<Text> {
+  rows_in(client.get("/flagged.csv?rank=area&filter={filter.percent_encode()}"))
+}
+
+fn rows_in(reply: Reply) -> List<Text> {
   expect reply.status() == 200
   csv.rows(reply.body.trim_prefix("\u{feff}"), ',').map(row => row.join("|"))
 }
@@ -89,10 +96,13 @@ test "the spreadsheet refuses just the filters that a search does, in the same w
       (search, sheet) =
         (find(sue, filter), sue.get("/flagged.csv?filter={filter.percent_encode()}"))
       expect search.status() == 400 and sheet.status() == 400 and sheet.body == search.body
+      ranked = sue.get("/flagged.csv?rank=area&filter={filter.percent_encode()}")
+      expect ranked.status() == 400 and ranked.body == search.body
     }
 
     expect find(sue, long_filter(500)).status() == 200
     expect sheet_for(sue, long_filter(500)) == sheet_for(sue)
+    expect ranked_for(sue, long_filter(500)) == ranked_for(sue)
     expect joined("ann", :surveyor).get("/flagged.csv?filter=colour").status() == 403
   })
 }
@@ -209,4 +219,104 @@ test "a code or a name is marked if it spells a date or a time, and not for havi
       expect typed_cells(code, name) == [code, code, code, name, name].map(cell => "{mark}{cell}")
     }
   }
+}
+
+// ## Ranking by area
+
+// Each row's code and area, as in "P-3:700 P-5:100".
+fn areas_in(sheet: [Text]) -> Text {
+  sheet[1..].map(row => "{row.cut('|').0}:{row.cut_last('|').1 else "?"}").join(" ")
+}
+
+fn record_two_streets(sue: TestClient) {
+  for (code, invert, area) in [
+    ("A", 10_400, 100),
+    ("B", 10_500, 200),
+    ("C", 10_000, 400),
+    ("D", 9800, 800),
+    ("E", 9000, 1600),
+    ("F", 8900, 100),
+  ] {
+    expect post_manhole(sue, code, 20_000, invert, area).status() == 201
+  }
+
+  for (code, from, to, street) in [
+    ("P-1", "A", "C", "Oak Street"),
+    ("P-2", "B", "C", "Oak Street"),
+    ("P-5", "F", "E", "Oak Street"),
+    ("P-3", "C", "D", "Elm Road"),
+    ("P-4", "D", "E", "Elm Road"),
+  ] {
+    record_pipe(sue, Pipe { ..between(code, from, to), length_mm: 100_000, street })
+  }
+}
+
+test "ranking adds each pipe's area, puts the largest first, and follows the survey" {
+  with_server(() => {
+    sue = signed_in("sue")
+    record_two_streets(sue)
+    p5 = "P-5|reverse|-1.0000|Oak Street|||100000|F|8900|E|9000|5.0000|600"
+    p3 = "P-3|flat|2.0000|Elm Road|||100000|C|10000|D|9800|5.0000|300"
+    p1 = "P-1|flat|4.0000|Oak Street|||100000|A|10400|C|10000|5.0000|100"
+    usual = sheet_for(sue)
+    expect usual[0].ends_with("|shortfall_mm") and usual[1..] == [p5, p3, p1]
+    expect sue.get("/flagged.csv?rank=").body == sue.get("/flagged.csv").body
+
+    heading = "{usual[0]}|accumulated_area_m2"
+    expect ranked_for(sue) == [heading, "{p3}|700", "{p5}|100", "{p1}|100"]
+    expect rows_in(sue.get("/flagged.csv?rank=area&sort=-code")) == ranked_for(sue)
+
+    expect ranked_for(sue, `street = "elm road"`) == [heading, "{p3}|700"]
+    expect ranked_for(sue, `flag = "ok"`) == [heading]
+    misspelled = `flag = "reversed"`.percent_encode()
+    expect sue.get("/flagged.csv?rank=area&filter={misspelled}").status() == 400
+
+    expect sue.patch("/manholes/A", `{"area_m2":101}`).status() == 200
+    expect areas_in(ranked_for(sue)) == "P-3:701 P-1:101 P-5:100"
+
+    expect post_manhole(sue, "G", 20_000, 10_000, 0).status() == 201
+    record_pipe(sue, Pipe { ..between("P-0", "A", "G"), length_mm: 100_000 })
+    expect areas_in(ranked_for(sue)) == "P-3:701 P-0:101 P-1:101 P-5:100"
+
+    expect sue.delete("/pipes/P-2").status() == 204
+    expect sue.patch("/manholes/F", `{"area_m2":0}`).status() == 200
+    expect areas_in(ranked_for(sue)) == "P-3:501 P-0:101 P-1:101 P-5:0"
+  })
+}
+
+test "area is the only rank, and only those who may download get it" {
+  with_server(() => {
+    (ed, ann) = (joined("ed", :engineer), joined("ann", :surveyor))
+    for rank in ["slope", "AREA", "area%20", "%20", "-area", "null", "0", "area&rank=slope"] {
+      expect ed.get("/flagged.csv?rank={rank}").status() == 400
+    }
+
+    ranked = ed.get("/flagged.csv?rank=area")
+    expect rows_in(ranked).size == 1
+    expect ranked.header("content-disposition").contains("flagged-pipes.csv")
+    for rank in ["area", "slope"] { expect ann.get("/flagged.csv?rank={rank}").status() == 403 }
+  })
+}
+
+test "a pipe that leaves a loop's manhole has no area, and is ranked last" {
+  with_server(() => {
+    sue = signed_in("sue")
+    for (code, invert, area) in [
+      ("A", 0, 0),
+      ("B", 0, 10),
+      ("C", 50, 100),
+      ("D", 0, 1000),
+      ("E", 0, 1),
+    ] {
+      record_manhole(sue, code, invert, area)
+    }
+
+    for code in ["AB", "BC", "CB", "CD", "DE"] {
+      record_pipe(sue, between(code, code[..1], code[1..]))
+    }
+
+    expect areas_in(ranked_for(sue)) == "DE:1110 AB:0 BC: CB: CD:"
+    expect sue.delete("/pipes/CB").status() == 204
+    expect areas_in(ranked_for(sue)) == "DE:1110 CD:110 BC:10 AB:0"
+  })
 }

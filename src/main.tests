@@ -9,7 +9,7 @@ import server/test_db
 import ./manholes { post_manhole, record_manhole }
 import ./minimum_grade { minimums_in, put_minimums }
 import ./pipes { Pipe, between, record_pipe }
-import ./repair_sheet { sheet_for }
+import ./repair_sheet { ranked_for, sheet_for }
 import ./saved_searches { post_search }
 import ./search { codes_in, find }
 import ./sign_in { signed_in }
@@ -263,6 +263,12 @@ fn Model.leads(self, from: Int, to: Int, steps: Int = manhole_count) -> Bool {
   })
 }
 
+fn Model.total(self, at: Int) -> Int? {
+  if @leads(at, at) { return none }
+  all = List.filled_by(manhole_count, other => other)
+  all.sum(other => if other == at or @leads(other, at) { @areas[other] } else { 0 })
+}
+
 fn text_of(number: Int?, missing: Str = "null") -> Text {
   number.map(n => Text("{n}")) else missing
 }
@@ -306,13 +312,28 @@ fn Model.sheet_of(self, listed: [(Int, ModelPipe)]) -> List<Text> {
   })
 }
 
+fn Model.ranked_sheet_of(self, listed: [(Int, ModelPipe)]) -> List<Text> {
+  ranked = listed.sorted_by(((number, pipe)) => {
+    total = @total(pipe.from)
+    (total is none, -(total else 0), @slope(pipe), number)
+  })
+
+  rows = @sheet_of(ranked)
+  List.filled_by(rows.size, i => "{rows[i]}|{text_of(@total(ranked[i].1.from), "")}")
+}
+
+fn Model.check_ranking(self, client: TestClient) {
+  flagged = @recorded().filter(((_, pipe)) => @flag(pipe) != "ok")
+  expect ranked_for(client)[1..] == @ranked_sheet_of(flagged)
+  expect ranked_for(client, "length_mm > 25000")[1..]
+    == @ranked_sheet_of(flagged.filter(((_, pipe)) => pipe.length > 25_000))
+}
+
 fn Model.check_drainage(self, client: TestClient) {
   (all, catchments) = (List.filled_by(manhole_count, at => at), client.get("/catchments"))
   var loops = List<Text>()
   for at in all {
-    total = all.sum(other => if other == at or @leads(other, at) { @areas[other] } else { 0 })
-    shown = if @leads(at, at) { Text("null") } else { "{total}" }
-    expect catchments.json_at("items.{at}.accumulated_area_m2") == shown
+    expect catchments.json_at("items.{at}.accumulated_area_m2") == text_of(@total(at))
 
     ring = all.filter(other => @leads(at, other) and @leads(other, at))
     if ring.first() == at {
@@ -444,6 +465,7 @@ test "slopes, flags, totals, loops and the spreadsheet follow every change" (see
       for _ in 0..7 { model.change(sue, edit rng) }
       model.check_grades(sue)
       model.check_drainage(sue)
+      model.check_ranking(sue)
     }
   })
 }

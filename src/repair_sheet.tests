@@ -320,3 +320,37 @@ test "a pipe that leaves a loop's manhole has no area, and is ranked last" {
     expect areas_in(ranked_for(sue)) == "DE:1110 CD:110 BC:10 AB:0"
   })
 }
+
+test "a ranked download has the pipes and the areas of one moment" {
+  with_server(() => {
+    sue = signed_in("sue")
+    for code in ["A", "B"] { record_manhole(sue, code, 0, 1) }
+    record_pipe(sue, between("AB", "A", "B"))
+
+    // One request changes both A's invert and its area. Then CA and its manhole go, so a download
+    // that read the network after the pipes would have a pipe with no manhole.
+    var seen = Set<Text>()
+    for half_seconds in 0..24 {
+      record_manhole(sue, "C", 0, 100)
+      record_pipe(sue, between("CA", "C", "A"))
+      set_peer("sql", :slow(1s))
+      (sheet, _) = tasks.all(
+        () => ranked_for(sue),
+        () => {
+          wait(250ms + 500ms * half_seconds)
+          set_peer("sql", :ok)
+          expect sue.patch("/manholes/A", `{"invert_mm":250,"area_m2":10}`).status() == 200
+          expect sue.delete("/pipes/CA").status() == 204
+          expect sue.delete("/manholes/C").status() == 204
+        },
+      )
+
+      expect areas_in(sheet) is "AB:101 CA:100" | "CA:100" | ""
+      seen.add(areas_in(sheet))
+      expect sue.patch("/manholes/A", `{"invert_mm":0,"area_m2":1}`).status() == 200
+    }
+
+    // The changes came both before the download's moment and after it.
+    expect seen.has("") and seen.has("AB:101 CA:100")
+  })
+}

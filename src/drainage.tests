@@ -71,3 +71,17 @@ test "all the totals at once count each manhole upstream once" (pipes: List<(Few
 }
 
 test "a network with no manholes has no totals" { expect network([], []).totals() == [] }
+
+// A walk that came down the side streets, and not the trunk, would search the trunk again for each,
+// and run out of time.
+test "a trunk with 100,000 side streets is totalled quickly, however it's numbered" {
+  (count, is_reversed) = (200_000, each(false, true))
+  var pipes = List<(Int, Int)>()
+  for trunk in 2..count by 2 { pipes.append([(trunk - 2, trunk), (trunk - 1, trunk)]) }
+  if is_reversed {
+    pipes = pipes.map(((from, to)) => (count - 1 - from, count - 1 - to))
+  }
+
+  totals = network(List.filled(count, 1), pipes).accumulated_areas()
+  expect totals[if is_reversed { 1 } else { count - 2 }] == count - 1
+}

@@ -103,8 +103,22 @@ def check_sheet(minimum):
     return len(expected)
 
 
+def check_ranked_sheet():
+    """Each manhole below the loop drains all those before it, and those on the loop have no total."""
+    heading, *usual = csv.reader(io.StringIO(call("/flagged.csv")))
+    upstream = heading.index("upstream")
+    numbered = [(int(row[upstream][3:]), row) for row in usual]
+    expected = [row + [str(n * AREA)] for n, row in sorted(numbered, key=lambda pair: -pair[0]) if n > LOOP]
+    expected += [row + [""] for n, row in numbered if n <= LOOP]
+    assert len(expected) == PIPES
+
+    ranked = list(csv.reader(io.StringIO(call("/flagged.csv?rank=area"))))
+    assert ranked == [heading + ["accumulated_area_m2"]] + expected
+
+
 def check_sheets():
     assert check_sheet(5) == PIPES
+    check_ranked_sheet()
 
     # Some bypasses now pass, and some of those are at exactly the minimum.
     call("/minimum-grade", {"permille": 0.04}, "PUT")

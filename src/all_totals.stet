@@ -43,11 +43,18 @@ fn Network.walking_order(self) -> List<u32> {
   claim every manhole in 0..@areas.size { result.has(u32(manhole)) }
 
   from_the_top = @outflows.postorder(List.filled_by(@areas.size, manhole => manhole)).reversed()
-  var depths = List.filled(@areas.size, 0)
-  for manhole in from_the_top {
+  var depths = List<Size>.filled(@areas.size, 0)
+  for done, manhole in from_the_top {
+    invariant every depth in depths { depth <= done }
+
+    var deepest = 0
     for above in @inflows.successors(manhole) {
-      depths[manhole] = max(depths[manhole], depths[above] + 1)
+      invariant 0 <= deepest <= done + 1
+
+      deepest = max(deepest, depths[above] + 1)
     }
+
+    depths[manhole] = deepest
   }
 
   longest_ways = @outflows.filter_edges((from, pipe) => depths[from] + 1 == depths[pipe.target])
@@ -97,6 +104,10 @@ fn Walk.back_up_for(edit self, network: Network, manhole: Size) {
     set_all(edit @is_upstream, stop.found, false)
     _ = @stops.pop()
   }
+
+  prove if @stops.last() is some(stop) { drains_to(network.links, stop.manhole, manhole) } by {
+    drains_along(network.links, Link { from: @stops[@stops.size - 1].manhole, to: manhole })
+  }
 }
 
 // Returns the area of the manhole and all that's upstream of it, even if it's on a loop.
@@ -107,8 +118,53 @@ fn Walk.step_to(edit self, network: Network, manhole: Size) -> Int {
   claim @is_along(network) and @stops.last()?.manhole == manhole
   claim result == network.area_through(manhole)
 
-  found = network.inflows.mark_reached(edit @is_upstream, [manhole], (_, _) => true)
+  spec (links, before) = (network.links, @is_upstream)
+  prove every other in 0..before.size {
+    if before[other] { drains_to(links, other, manhole) }
+  }
+
+  prove every link in links {
+    if before[link.to] { before[link.from] }
+  } by {
+    if before[link.to] { drains_through(links, link, @stops[@stops.size - 1].manhole) }
+  }
+
+  found = network.mark_upstream(manhole, edit @is_upstream)
+  proof marks_add_up(network.areas, before, @is_upstream, found)
+  spec earlier = @stops.last()?.total else 0
+  prove earlier == marked_area(network.areas, before)
   total = (@stops.last()?.total else 0) + found.sum(other => network.areas[other])
+  prove total == network.area_through(manhole)
   @stops.push(Stop { manhole, found, total })
   total
+}
+
+// ## Lemmas
+
+spec fn marked_area(areas: [Area], marks: [Bool]) -> Int {
+  range_list(0, areas.size).sum(other => if marks.get(other) == true { areas[other] } else { 0 })
+}
+
+// Marking more manholes, each of them once, adds just their areas.
+proof fn marks_add_up(areas: [Area], before: [Bool], after: [Bool], found: [u32]) {
+  require before.size == areas.size, after.size == areas.size
+  require every other in found { other < areas.size and not before[other] }
+  require every j in 0..found.size {
+    every i in 0..j { found[i] != found[j] }
+  }
+
+  require every other in 0..areas.size { after[other] == (before[other] or is_found(found, other)) }
+  claim marked_area(areas, before) + found.sum(other => areas[other]) == marked_area(areas, after)
+  decreases found.size
+
+  if found.last() is some(last) {
+    without = after.with_item_at(last, false)
+    marks_add_up(areas, before, without, found[..found.size - 1])
+    sum_differs_at(
+      range_list(0, areas.size),
+      last,
+      other => if after.get(other) == true { areas[other] } else { 0 },
+      other => if without.get(other) == true { areas[other] } else { 0 },
+    )
+  }
 }

@@ -92,6 +92,33 @@ fn Network.catchment_of(self, manhole: Size) -> List<Bool> {
   claim every other in 0..@areas.size { result[other] == drains_to(@links, other, manhole) }
 
   var is_upstream = List.filled(@areas.size, false)
+  _ = @mark_upstream(manhole, edit is_upstream)
+  is_upstream
+}
+
+// Goes on from an earlier search, whose marks are all upstream of this manhole. Returns the new
+// ones.
+fn Network.mark_upstream(self, manhole: Size, edit is_upstream: [Bool]) -> List<u32> {
+  require manhole < @areas.size, is_upstream.size == @areas.size
+  proved require every other in 0..@areas.size {
+    if is_upstream[other] { drains_to(@links, other, manhole) }
+  }
+
+  proved require every link in @links {
+    if is_upstream[link.to] { is_upstream[link.from] }
+  }
+
+  claim is_upstream.size == @areas.size
+  claim every other in 0..@areas.size { is_upstream[other] == drains_to(@links, other, manhole) }
+  claim every other in result { other < @areas.size and not (old is_upstream)[other] }
+  claim every j in 0..result.size {
+    every i in 0..j { result[i] != result[j] }
+  }
+
+  claim every other in 0..@areas.size {
+    is_upstream[other] == ((old is_upstream)[other] or is_found(result, other))
+  }
+
   found = @inflows.mark_reached(edit is_upstream, [manhole], (_, _) => true)
   prove every at in 0..found.size { drains_to(@links, found[at], manhole) } by {
     found_drains_to(@links, found, manhole, at)
@@ -107,7 +134,7 @@ fn Network.catchment_of(self, manhole: Size) -> List<Bool> {
     }
   }
 
-  is_upstream
+  found
 }
 
 // ## Lemmas

@@ -46,12 +46,9 @@ fn usual_sheet(request: Request, filter: Str) -> csv.Writer {
 
 fn ranked_sheet(request: Request, filter: Str) -> csv.Writer {
   claim before ranked_sheet_of(written) {
-    last Flagged.worst_first(_) returned listed
-      and last catchment.load(_) returned loaded
-      and last largest_first(given, recorded) returned some(ranked)
-      and identical(given, listed)
-      and identical(recorded, loaded)
-      and identical(ranked, written)
+    any Flagged.worst_first(_) returned listed {
+      any catchment.load(_) returned recorded { is_ranking(written, listed, recorded) }
+    }
   }
 
   // The pipes and the network have to be of one moment, and batches can't share their snapshot.
@@ -127,13 +124,38 @@ fn largest_first(rows: [Graded], recorded: Survey) -> List<Ranked>? {
     == (recorded.is_sound() and every row in rows { recorded.has_manhole(row.pipe.value.upstream) })
   claim if result is some(ranked) { is_ranking(ranked, rows, recorded) }
 
+  // No repair is dropped, and none waits behind a pipe that matters less.
+  claim if result is some(ranked) {
+    ranked.size == rows.size and every below in 0..ranked.size {
+      every above in 0..below {
+        upper = ranked[above].graded.pipe.value.upstream
+        lower = ranked[below].graded.pipe.value.upstream
+        recorded.is_on_loop(lower) or recorded.area_through(upper) >= recorded.area_through(lower)
+      }
+    }
+  }
+
   totals = try recorded.totals()
   var ranked = List<Ranked>()
-  for graded in rows {
+  for done, graded in rows {
+    invariant every row in rows[..done] { recorded.has_manhole(row.pipe.value.upstream) }
+    invariant identical(ranked.map(row => row.graded), rows[..done])
+    invariant every row in ranked {
+      recorded.is_total(row.graded.pipe.value.upstream, row.area_m2)
+    }
+
     ranked.push(Ranked { graded, area_m2: try totals.get(graded.pipe.value.upstream) })
   }
 
+  spec unsorted = ranked
   ranked.sort_by_int(row => row.place())
+  proof permutation_map(ranked, unsorted, row => row.graded)
+  prove every below in 0..ranked.size {
+    every above in 0..below { may_be_above(ranked[above], ranked[below], rows) }
+  } by {
+    tied_items_kept_order(ranked, unsorted, above, below, (a, b) => a.place() < b.place())
+  }
+
   ranked
 }
 

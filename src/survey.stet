@@ -123,12 +123,16 @@ pub fn Survey.totals(self) -> Map<Text, Int?>? {
   claim (result is not none) == @is_sound()
   claim if result is some(totals) {
     (every manhole in @manholes { totals.has(manhole.code) })
-      and every code, total in totals { @is_total(code, total) }
+      and every code, total in totals { @has_manhole(code) and @is_total(code, total) }
   }
 
   numbered = try @numbered()
   var totals = Map<Text, Int?>()
   for number, total in numbered.network.accumulated_areas() {
+    invariant every manhole in @manholes[..number] { totals.has(manhole.code) }
+    invariant every code, earlier in totals { @has_manhole(code) and @is_total(code, earlier) }
+
+    proof same_total(self, numbered.network, number, total)
     totals[@manholes[number].code] = total
   }
 
@@ -230,5 +234,19 @@ proof fn same_area(survey: Survey, network: Network, number: Int) {
       == survey.flows_to(survey.manholes[other].code, survey.manholes[number].code)
   } by {
     same_flow(survey, network, other, number)
+  }
+}
+
+proof fn same_total(survey: Survey, network: Network, number: Int, total: Int?) {
+  require survey.is_numbered_as(network), 0 <= number < survey.manholes.size
+  require network.is_total(number, total)
+  claim survey.is_total(survey.manholes[number].code, total)
+
+  same_area(survey, network, number)
+  prove every at in 0..survey.pipes.size {
+    drains_to(network.links, network.links[at].to, number)
+      == survey.flows_to(survey.pipes[at].downstream, survey.manholes[number].code)
+  } by {
+    same_flow(survey, network, network.links[at].to, number)
   }
 }

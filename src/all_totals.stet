@@ -44,15 +44,9 @@ fn Network.walking_order(self) -> List<u32> {
 
   from_the_top = @outflows.postorder(List.filled_by(@areas.size, manhole => manhole)).reversed()
   var depths = List<Size>.filled(@areas.size, 0)
-  for done, manhole in from_the_top {
-    invariant every depth in depths { depth <= done }
-
+  for manhole in from_the_top {
     var deepest = 0
-    for above in @inflows.successors(manhole) {
-      invariant 0 <= deepest <= done + 1
-
-      deepest = max(deepest, depths[above] + 1)
-    }
+    for above in @inflows.successors(manhole) { deepest = max(deepest, depths[above] + 1) }
 
     depths[manhole] = deepest
   }
@@ -99,8 +93,6 @@ fn Walk.back_up_for(edit self, network: Network, manhole: Size) {
 
   inflows = network.inflows.successors(manhole)
   while @stops.last() is some(stop) and not inflows.any(above => above == stop.manhole) {
-    invariant @is_along(network)
-
     set_all(edit @is_upstream, stop.found, false)
     _ = @stops.pop()
   }
@@ -119,9 +111,6 @@ fn Walk.step_to(edit self, network: Network, manhole: Size) -> Int {
   claim result == network.area_through(manhole)
 
   spec (links, before) = (network.links, @is_upstream)
-  prove every other in 0..before.size {
-    if before[other] { drains_to(links, other, manhole) }
-  }
 
   prove every link in links {
     if before[link.to] { before[link.from] }
@@ -134,7 +123,6 @@ fn Walk.step_to(edit self, network: Network, manhole: Size) -> Int {
   spec earlier = @stops.last()?.total else 0
   prove earlier == marked_area(network.areas, before)
   total = (@stops.last()?.total else 0) + found.sum(other => network.areas[other])
-  prove total == network.area_through(manhole)
   @stops.push(Stop { manhole, found, total })
   total
 }

@@ -242,7 +242,6 @@ proof fn same_total(survey: Survey, network: Network, number: Int, total: Int?) 
   require network.is_total(number, total)
   claim survey.is_total(survey.manholes[number].code, total)
 
-  same_area(survey, network, number)
   prove every at in 0..survey.pipes.size {
     drains_to(network.links, network.links[at].to, number)
       == survey.flows_to(survey.pipes[at].downstream, survey.manholes[number].code)

@@ -1,0 +1,40 @@
+# Reviews
+
+## 2027-01-07, at 86f4580
+I found one minor bug, in very large surveys, and no wrong slope, flag, total or order, lost write or way round a role.
+
+### Bug: a ranking fails on a limit that README.md doesn't give
+- **Input.** Manholes in one line, each with an area of 1, a pipe to the next manhole and another to the one after that. Every invert is 0 and every pipe is 1000 long, so all are flagged. Load them by psql, as test/large_network.py does, and ask for `GET /flagged.csv?rank=area` with no other request under way.
+- **The right answer.** The ranked list, or a refusal by a limit that README.md gives. The ticket asks it to "give any limit". It gives only 30 seconds and 1 GiB, and says that 400,000 flagged pipes with the longest names were ranked and 600,000 got 507.
+- **What happened.** After 3 to 5 seconds, 500 with "this needs more CPU time than a request's limit of 2000 ms: ask for less at a time". The same request on the same survey sometimes works and sometimes doesn't. The unranked list came each time that I asked, up to 600,000 pipes, and no ranking of 300,000 or fewer failed this way.
+
+| Pipes | Codes, streets and materials | Rankings that got 500 |
+|-|-|-|
+| 400,000 | 40 and 100 characters | 1 of 15 |
+| 600,000 | 40 and 100 characters | 4 of 4 |
+| 600,000 | 8 and 10 characters | 3 of 6 |
+| 800,000, with falls that leave 1% flagged | 8 and 10 characters | 3 of 3 |
+
+### For the owner to decide
+README.md or NOTES.md names each of these gaps. I tried them, and each could hurt a user.
+1. **One mistaken pipe sends a trunk sewer to the bottom of the ranked list.** T1, T2 and T3 drain in a line to an outfall, and the pipe from T3 is first, with 900,000 m². Record a second pipe from T3 back to T2, and the pipes from T2 and T3 go last with empty areas, below a lane that drains nothing. This is NOTES.md's open question.
+2. **A disabled supervisor can come back by an invitation that they sent.** One invited a second address as a surveyor and was then disabled. That address set its password afterwards, signed in and removed a pipe. `invited_by` shows the link, if someone looks.
+3. **The slow shape of network can time out at 100,000 manholes,** where README.md says that it took 17 seconds. Two lines of 25,000 manholes both feed each of the other 50,000. That took 20 seconds with the codes in order, and got 504 both times with them shuffled. At 20,000 manholes it took 1.4 seconds. No real sewer is likely to have this shape.
+4. **A stranger who knows an invited address can end its code** by asking for another, once it's ten minutes old. The first code then gets 403, and the newest mail has the one to use.
+5. **A code such as OKT-1 or MAI-1 isn't marked in the spreadsheet,** so one that's set to German may turn it into a date. I saw the cell, and didn't open it in one.
+
+Two more aren't named anywhere:
+- `street = "Oak Street"` misses a pipe whose street was typed with two spaces or a no-break space, in a search and so in the spreadsheet.
+- If the relay refuses an invitation's mail, only the log says so. The supervisor got 201, and the person stays `invited`.
+
+### What else I tried
+- 150 random surveys with loops, ties, extreme measurements, own inverts and minimums by diameter. Totals, loops, the ranked list and paged searches all matched a separate model.
+- Trees, street grids with some pipes backwards, rings, twin trunks and random networks. With 20,000 manholes each was ranked in half a second or less, and with 100,000 in under 3 seconds.
+- Odd streets, codes, filters, corrections, minimums, addresses and values of `rank`, and every sort a row at a time.
+- A stranger and each role on the main routes, a code used twice, and requests to change the head.
+- 16 crews at once, 200 races of an own invert with its manhole's correction, 20 rankings at once, and rankings while crews added and removed pipes.
+- Killing the server during writes, and starting it with a new head. No write that had been acknowledged was lost.
+- A relay that refused, deferred or stalled on some mails. The others went out at once.
+
+### What README.md calls proved
+"No network is refused" was said of all the code that works out totals, but isn't claimed of the ranking's. In a copy, I made that code panic for any network of 777 manholes, and `stet prove` still passed. I saw no such failure in the program, and README.md now says which part is proved.

@@ -38,3 +38,32 @@ Two more aren't named anywhere:
 
 ### What README.md calls proved
 "No network is refused" was said of all the code that works out totals, but isn't claimed of the ranking's. In a copy, I made that code panic for any network of 777 manholes, and `stet prove` still passed. I saw no such failure in the program, and README.md now says which part is proved.
+
+## 2027-01-07, at 265b45c
+A second review of the same code, which looked where the one above didn't. I found no new bug. The bug above hasn't been fixed, and I didn't try it again.
+
+### For the owner to decide
+README.md or NOTES.md touches on each of these. I tried them, and each could hurt a user.
+1. **One person's slow searches can hold up every crew.** README.md says that a long filter is slow, but not that others wait for it. I sent 16 searches at once, each of `shortfall_mm=-1 or shortfall_mm=-2 or …` up to 499. Recording a manhole and signing in then took 7 seconds with 20,000 manholes, and 29 with 100,000, while `/healthz` answered at once. Twelve such searches held up nobody, and no write failed. Anyone who's signed in may search.
+2. **A removal leaves no trace of what was removed.** Any surveyor may remove another's pipe. The log has who did it and when, but says only `DELETE /pipes/:code`, and the measurements are gone.
+3. **Totals and loops have less memory than the 1 GiB that README.md gives for a ranking.** With 500,000 manholes, a million pipes and 40-character codes, `/catchments`, `/catchments/:code` and `/loops` each got 507 at 256 MiB. The reply says to ask for less, but even one total reads the whole network. They worked at 300,000 manholes, and at 500,000 with 10-character codes.
+4. **Enabling someone doesn't bring back their invitation, though they show as `invited`.** Invite someone, disable them and enable them. Their code gets 403, and asking for another gets 202 and no mail, even with the first backdated past the ten-minute wait. Inviting them again works.
+5. **"In any case" doesn't cover the Turkish i.** `street = "IŞIK SOKAK"` misses Işık Sokak, and `street = "istiklal"` misses İstiklal. That's Unicode's default rule. Greek, ß and accents typed either way all matched.
+
+Two more aren't named anywhere:
+- `street = "St John's Road"` misses a street that was typed with a curly apostrophe, as phones often do.
+- A misspelled parameter is ignored, so `/flagged.csv?filtre=…` lists every flagged pipe with no warning.
+
+### What else I tried
+- 2,000 random filters with `and`, `or`, `not`, nulls and one field against another. The search, the saved search and both spreadsheets had the same pipes as a separate model.
+- Huge and tiny numbers, NULs and deep nesting in filters, saved searches of 60 KB, bad cursors, and paging by street under an English collation.
+- Fractions, nulls, repeated keys and broken text in bodies, 20 odd addresses, and cells that look like formulas, numbers or dates.
+- Loading a town of 20,000 manholes through the routes, by 20 crews while six readers searched and downloaded. Every request succeeded in under a second. Stale statistics in the database didn't slow it either.
+- 15 shapes of 100,000 manholes, including 50,000 separate loops, every pipe recorded both ways, one hub and mistyped ends. Loops, a page of totals and the ranking each took under 2 seconds.
+- Cutting the database's connections during 40 reads. Each got 503 or the whole right answer, and never part of a spreadsheet.
+- 40 downloads of a city at once, and a 15 MB spreadsheet read at 100 KB a second. All succeeded, and the slow one came whole.
+- Two copies of the service on one database, with races of invitations, corrections, moved ends and removals. A change of role or a disabling applied to the other copy at once.
+- A real upgrade from the build at 3703c40, with a new head. Sessions, an unused invitation, saved searches, slopes and totals all carried over, and the old build then refused to start.
+- A relay that needs STARTTLS and `SMTP_LOGIN`, with `@` and `:` in the password, and `stet release`.
+
+As the issue asked, I didn't check again what README.md calls proved.

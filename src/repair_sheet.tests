@@ -298,7 +298,37 @@ test "area is the only rank, and only those who may download get it" {
   })
 }
 
-test "a pipe that leaves a loop's manhole has no area, and is ranked last" {
+test "a pipe that's recorded backwards on the trunk doesn't bury the trunk's repairs" {
+  with_server(() => {
+    sue = signed_in("sue")
+    for (code, invert, area) in [
+      ("T1", 1300, 300_000),
+      ("T2", 1200, 300_000),
+      ("T3", 1150, 300_000),
+      ("OUT", 1050, 0),
+      ("L1", 1060, 0),
+    ] {
+      expect post_manhole(sue, code, 9000, invert, area).status() == 201
+    }
+
+    for (code, from, to) in [
+      ("P1", "T1", "T2"),
+      ("P2", "T2", "T3"),
+      ("P3", "T3", "OUT"),
+      ("PL", "L1", "OUT"),
+    ] {
+      record_pipe(sue, between(code, from, to))
+    }
+
+    expect areas_in(ranked_for(sue)) == "P3:900000 P2:600000 P1:300000 PL:0"
+    record_pipe(sue, between("BACK", "T3", "T2"))
+    expect areas_in(ranked_for(sue)) == "BACK: P2: P3: P1:300000 PL:0"
+    expect areas_in(ranked_for(sue, `flag = "flat"`)) == "P2: P3: P1:300000 PL:0"
+    expect sheet_for(sue)[1..].map(row => Text(row.cut('|').0)).join(" ") == "BACK PL P2 P1 P3"
+  })
+}
+
+test "a pipe that leaves a loop's manhole has no area, and is ranked first" {
   with_server(() => {
     sue = signed_in("sue")
     for (code, invert, area) in [
@@ -315,7 +345,7 @@ test "a pipe that leaves a loop's manhole has no area, and is ranked last" {
       record_pipe(sue, between(code, code[..1], code[1..]))
     }
 
-    expect areas_in(ranked_for(sue)) == "DE:1110 AB:0 BC: CB: CD:"
+    expect areas_in(ranked_for(sue)) == "BC: CB: CD: DE:1110 AB:0"
     expect sue.delete("/pipes/CB").status() == 204
     expect areas_in(ranked_for(sue)) == "DE:1110 CD:110 BC:10 AB:0"
   })

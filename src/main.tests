@@ -315,7 +315,7 @@ fn Model.sheet_of(self, listed: [(Int, ModelPipe)]) -> List<Text> {
 fn Model.ranked_sheet_of(self, listed: [(Int, ModelPipe)]) -> List<Text> {
   ranked = listed.sorted_by(((number, pipe)) => {
     total = @total(pipe.from)
-    (total is none, -(total else 0), @slope(pipe), number)
+    (total is not none, -(total else 0), @slope(pipe), number)
   })
 
   rows = @sheet_of(ranked)

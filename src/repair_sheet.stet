@@ -124,13 +124,16 @@ fn largest_first(rows: [Graded], recorded: Survey) -> List<Ranked>? {
     == (recorded.is_sound() and every row in rows { recorded.has_manhole(row.pipe.value.upstream) })
   claim if result is some(ranked) { is_ranking(ranked, rows, recorded) }
 
-  // No repair is dropped, and none waits behind a pipe that matters less.
+  // No repair is dropped, and none waits behind a pipe that's known to matter less. A loop hides
+  // how much a pipe matters, so one that leaves a loop's manhole only waits behind others that do.
   claim if result is some(ranked) {
     ranked.size == rows.size and every below in 0..ranked.size {
       every above in 0..below {
         upper = ranked[above].graded.pipe.value.upstream
         lower = ranked[below].graded.pipe.value.upstream
-        recorded.is_on_loop(lower) or recorded.area_through(upper) >= recorded.area_through(lower)
+        recorded.is_on_loop(upper)
+          or (not recorded.is_on_loop(lower)
+            and recorded.area_through(upper) >= recorded.area_through(lower))
       }
     }
   }
@@ -169,11 +172,11 @@ spec fn is_ranking(ranked: [Ranked], rows: [Graded], recorded: Survey) -> Bool {
     }
 }
 
-// The larger area is above, any area is above none, and pipes that tie keep the order of `rows`.
+// Pipes with no area are on top, then the larger area is above, and ties keep the order of `rows`.
 spec fn may_be_above(above: Ranked, below: Ranked, rows: [Graded]) -> Bool {
   if above.area_m2 == below.area_m2 { return appears_before(rows, above.graded, below.graded) }
-  larger = above.area_m2 else return false
-  smaller = below.area_m2 else return true
+  larger = above.area_m2 else return true
+  smaller = below.area_m2 else return false
   larger > smaller
 }
 

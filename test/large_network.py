@@ -108,8 +108,8 @@ def check_ranked_sheet():
     heading, *usual = csv.reader(io.StringIO(call("/flagged.csv")))
     upstream = heading.index("upstream")
     numbered = [(int(row[upstream][3:]), row) for row in usual]
-    expected = [row + [str(n * AREA)] for n, row in sorted(numbered, key=lambda pair: -pair[0]) if n > LOOP]
-    expected += [row + [""] for n, row in numbered if n <= LOOP]
+    expected = [row + [""] for n, row in numbered if n <= LOOP]
+    expected += [row + [str(n * AREA)] for n, row in sorted(numbered, key=lambda pair: -pair[0]) if n > LOOP]
     assert len(expected) == PIPES
 
     ranked = list(csv.reader(io.StringIO(call("/flagged.csv?rank=area"))))

@@ -1,7 +1,7 @@
 # Notes
 
 ## Open questions about the spec
-- Where does a flagged pipe belong in the ranked spreadsheet if its upstream manhole is on a loop? The ticket doesn't say, and that manhole has no total (rule 4). For now the pipe is listed with an empty area, after every pipe that has one, even an area of 0. So a trunk sewer that's on a loop is at the bottom until the loop is mended. The other choice is to put such pipes first.
+None.
 
 ## Rules that must always hold
 1. A pipe's slope is its fall over its length in parts per thousand, and its sign always matches the difference between its inverts. A fall of one millimetre is never shown as level.
@@ -17,7 +17,7 @@
 11. A pipe is flagged exactly when its shortfall is above 0, and has the same slope, minimum, shortfall and flag when it's looked up, searched for or downloaded.
 12. A survey that was recorded before there were own inverts and minimums by diameter keeps every slope and flag until someone uses those.
 13. Ranking the spreadsheet never changes which pipes are listed, or a cell that they already had.
-14. In the ranked spreadsheet, no pipe is above one that drains a larger area.
+14. In the ranked spreadsheet, every pipe with no area is above every pipe that has one, and among the rest no pipe is above one that drains a larger area.
 
 ## Other rules
 - A manhole's or a pipe's code is 1 to 40 capitals, digits, `-`, `_` or `.`, and begins with a capital or a digit. It can't be changed. Recording one again gets 409, so a repeated request never adds a second row.

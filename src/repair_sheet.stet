@@ -114,9 +114,9 @@ fn Flagged.worst_first(take self) -> List<Graded> {
 // The area is none if the pipe's upstream manhole is on a loop.
 data Ranked { graded: Graded, area_m2: Int? }
 
-// A pipe that has no area goes after those that drain nothing.
+// A pipe that has no area goes first, since it may be the one that drains the most.
 fn Ranked.place(self) -> Int {
-  if @area_m2 is some(area) { -area } else { 1 }
+  if @area_m2 is some(area) { -area } else { Int.min_value() }
 }
 
 fn largest_first(rows: [Graded], recorded: Survey) -> List<Ranked>? {

@@ -18,7 +18,7 @@ import ./grade
 pub fn with_server(scene: fn()) { with_server_on(database.Migrations.steps, scene) }
 
 // Starts on a database that has had these steps. The server runs any that are left.
-fn with_server_on(steps: [db.Step], inserts: [Sql] = [], scene: fn()) {
+pub fn with_server_on(steps: [db.Step], inserts: [Sql] = [], scene: fn()) {
   settings: [Str] = [
     "SUPERVISOR_EMAIL=sue@example.com",
     "SUPERVISOR_PASSWORD=sue's password",

@@ -5,10 +5,11 @@ import server/scenarios { Reply, TestClient }
 import server/test_db
 import ./database
 import ./grade { Minimum }
-import ./main { with_server }
+import ./main { change_rows, with_server, with_server_on }
 import ./manholes { record_manhole }
 import ./people { joined }
 import ./pipes { Pipe, between, record_pipe }
+import ./repair_sheet { sheet_for }
 import ./saved_searches { post_search }
 import ./sign_in { signed_in }
 
@@ -478,5 +479,77 @@ test "a filter is refused exactly when it asks whether a flag is a text that no 
 
       expect find(sue, "flag = null or code = '{text}' or street in ('{text}')").status() == 200
     }
+  })
+}
+
+// ## Gaps and apostrophes
+
+fn check_lookalike_streets(client: TestClient) {
+  for (filter, codes) in [
+    (`street = "oak street"`, "S1 S2 S3"),
+    (`street = "oak   street"`, "S1 S2 S3"),
+    (`street starts_with "Oak "`, "S1 S2 S3"),
+    (`street contains "k s"`, "S1 S2 S3"),
+    (`street != "Oak Street"`, "J1 J2 J3 S4 S5"),
+    (`street = "St John's Road"`, "J1 J2"),
+    (`street contains "john’s"`, "J1 J2"),
+    (`material in ("vitrified clay")`, "J3"),
+  ] {
+    expect (filter, codes_in(find(client, filter))) == (filter, codes)
+  }
+
+  expect sheet_for(client, `street = "oak street"`)[1..] == [
+    "S1|flat|0.0000|Oak Street|||50000|A|0|B|0|5.0000|250",
+    "S2|flat|0.0000|Oak  Street|||50000|A|0|B|0|5.0000|250",
+    "S3|flat|0.0000|Oak\u{a0}Street|||50000|A|0|B|0|5.0000|250",
+  ]
+
+  expect client.get("/pipes/J2").text_at("street") == "St John’s Road"
+}
+
+test "a search finds streets and materials that look the same, and shows them as typed"
+    with scenarios {
+  with_server(() => {
+    sue = signed_in("sue")
+    for code in ["A", "B"] { record_manhole(sue, code, 0) }
+    for (code, street) in [
+      ("S1", "Oak Street"),
+      ("S2", "Oak  Street"),
+      ("S3", "Oak\u{a0}Street"),
+      ("S4", "Oakstreet"),
+      ("S5", "Oakland Road"),
+      ("J1", "St John's Road"),
+      ("J2", "St John’s Road"),
+      ("J3", "St Johns Road"),
+    ] {
+      record_pipe(sue, Pipe { ..between(code, "A", "B"), street })
+    }
+
+    expect sue.patch("/pipes/J3", `{"material":"Vitrified  clay"}`).status() == 200
+    check_lookalike_streets(sue)
+  })
+}
+
+// The same pipes, with the keys that an older build gave them.
+const old_lookalikes: Sql = """
+  insert into manhole values ('A', 9000, 0, 0), ('B', 9000, 0, 0);
+  insert into pipe (code, upstream, downstream, length_mm, street, street_key)
+    select code, 'A', 'B', 50000, street, lower(street)
+    from (values
+      ('S1', 'Oak Street'), ('S2', 'Oak  Street'), ('S3', 'Oak\u{a0}Street'), ('S4', 'Oakstreet'),
+      ('S5', 'Oakland Road'), ('J1', 'St John''s Road'), ('J2', 'St John’s Road'),
+      ('J3', 'St Johns Road')) typed (code, street);
+  update pipe set material = 'Vitrified  clay', material_key = 'vitrified  clay' where code = 'J3'
+  """
+
+test "a saved search finds lookalikes that an older build recorded" with scenarios {
+  with_server_on(database.Migrations.steps[..14], inserts: [old_lookalikes], () => {
+    change_rows("""
+      insert into saved_search select 1, id, 'Oak', 'street = "Oak Street"', '' from st_member
+      """)
+
+    sue = signed_in("sue")
+    expect codes_in(sue.get("/searches/1/pipes")) == "S1 S2 S3"
+    check_lookalike_streets(sue)
   })
 }

@@ -553,3 +553,116 @@ test "a saved search finds lookalikes that an older build recorded" with scenari
     check_lookalike_streets(sue)
   })
 }
+
+// Every character up to U+3000, which is the last that Unicode calls a space.
+fn characters() -> List<Char> {
+  List.filled_by(0x3001, n => n).filter_map(n => Char.of(u32(n)))
+}
+
+// Types a plain text as anyone might, with one to three of `spaces` for each of its own, and any of
+// the apostrophes.
+fn retyped(plain: Str, spaces: [Char], edit rng: random.Rng) -> Text {
+  var typed = ""
+  for character in plain.chars {
+    match character {
+      ' ' => for _ in 0..=rng.below(3) { typed.push_char(spaces[rng.below(spaces.size)]) }
+      '\'' => typed.add(["'", "‘", "’"][rng.below(3)])
+      else => typed.push_char(character)
+    }
+  }
+
+  typed
+}
+
+test "however gaps and apostrophes are typed, a search finds and sorts what a plain one does" (
+  seed: u32,
+) with scenarios {
+  set_time_limit(5m)
+  with_server(() => {
+    sue = signed_in("sue")
+    var rng = random.new(seed)
+    spaces = characters().filter(character => character.is_space())
+    recordable = spaces.filter(space => Int(space) >= 32)
+    names = short_texts(["a", " ", "'"]).filter(name => name == name.trim() and name != "")
+
+    // The pipes are in order of code, and in no order of name.
+    for code in ["A", "B"] { record_manhole(sue, code, 0) }
+    var recorded = List<Map<Text, Text>>()
+    for i in 0..24 {
+      code: Text = "P{i.zero_pad(2)}"
+      street = names[rng.below(names.size)]
+      material = if i % 3 == 0 { street } else { names[rng.below(names.size)] }
+      recorded.push(Map.of_pairs([("code", code), ("street", street), ("material", material)]))
+      record_pipe(sue, Pipe {
+        ..between(code, "A", "B"),
+        street: retyped(street, recordable, edit rng),
+        material: retyped(material, recordable, edit rng),
+      })
+    }
+
+    for field in ["street", "material"] {
+      sorted = recorded.sorted_by(pipe => side_of(pipe, field))
+      expect codes_in(find(sue, "", "&sort={field},code"))
+        == sorted.map(pipe => side_of(pipe, "code")).join(" ")
+    }
+
+    for comparison in ["=", "!=", "<", "<=", ">", ">=", "contains", "starts_with", "in", "not in"] {
+      for _ in 0..6 {
+        // Each side is a field, or else a text, which goes by another name in the model.
+        var sides = List<Text>(), written = List<Text>(), texts = List<(Text, Text)>()
+        for side in ["left", "right"] {
+          is_listed = side == "right" and comparison.ends_with("in")
+          if not is_listed and ["street", "material"].get(rng.below(3)) is some(field) {
+            sides.push(field)
+            written.push(field)
+            continue
+          }
+
+          plain = names[rng.below(names.size)]
+          typed = retyped(plain, spaces, edit rng)
+          texts.push((side, plain))
+          sides.push(side)
+          written.push(if is_listed { "(\"{typed}\")" } else { "\"{typed}\"" })
+        }
+
+        passing = recorded.filter(pipe => {
+          var known = copy pipe
+          for (side, plain) in texts { known[side] = plain }
+          passes(known, sides[0], comparison, sides[1])
+        })
+
+        filter: Text = "{written[0]} {comparison} {written[1]}"
+        expect (filter, codes_in(find(sue, filter)))
+          == (filter, passing.map(pipe => side_of(pipe, "code")).join(" "))
+      }
+    }
+  })
+}
+
+// A pipe for each character, which is in two runs in its street and twice alone in its material.
+const old_characters: Sql = """
+  insert into manhole values ('A', 9000, 0, 0), ('B', 9000, 0, 0);
+  insert into pipe (code, upstream, downstream, length_mm, street, street_key, material, material_key)
+    select lpad(n::text, 5, '0'), 'A', 'B', 50000,
+      street, normalize(street), material, normalize(material)
+    from generate_series(32, 12288) n,
+      replace('a_ _b__c', '_', chr(n)) street, replace('a_b_c', '_', chr(n)) material
+    where n <> 127
+  """
+
+test "of all the characters in an older build's names, just spaces and apostrophes are made alike"
+    with scenarios {
+  with_server_on(database.Migrations.steps[..14], inserts: [old_characters], () => {
+    sue = signed_in("sue")
+    spaces = characters().filter(character => character.is_space() and Int(character) >= 32)
+    apostrophes: List<Char> = ['\'', '‘', '’']
+    for (filter, alike) in [
+      (`street = "a b c"`, spaces),
+      (`material = "a b c"`, spaces),
+      (`street = "a' 'b''c"`, apostrophes),
+      (`material = "a'b'c"`, apostrophes),
+    ] {
+      expect codes_in(find(sue, filter)) == alike.map(one => Int(one).zero_pad(5)).join(" ")
+    }
+  })
+}

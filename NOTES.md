@@ -18,6 +18,7 @@ None.
 12. A survey that was recorded before there were own inverts and minimums by diameter keeps every slope and flag until someone uses those.
 13. Ranking the spreadsheet never changes which pipes are listed, or a cell that they already had.
 14. In the ranked spreadsheet, every pipe with no area is above every pipe that has one, and among the rest no pipe is above one that drains a larger area.
+15. The spaces that make a gap between words, and the choice among ', ‘ and ’, never change which pipes a filter finds.
 
 ## Other rules
 - A manhole's or a pipe's code is 1 to 40 capitals, digits, `-`, `_` or `.`, and begins with a capital or a digit. It can't be changed. Recording one again gets 409, so a repeated request never adds a second row.
@@ -39,6 +40,7 @@ None.
 - Any surveyor may correct or remove what another recorded. Engineers can't change the survey.
 - A write is refused if its sender loses the right to it while it's still being sent.
 - A pipe with no recorded diameter, material, street or own invert fails each comparison with it, so `!=` and `not` find that pipe.
+- A space is any character that Unicode calls white space, so in a filter's text a tab is one too. A run at the end of a text that's looked for inside another counts as one space. A zero-width character makes no gap and isn't a space, and no other mark counts as an apostrophe.
 - A filter's codes match in any case, but a code is recorded, and named in a route's path, in capitals. Codes are in the order of those capitals, so `_` comes after the letters.
 - A search that names a flag that doesn't exist can't be saved. One that's already saved can be listed and removed, and running it gets 400.
 - A saved search is private, even from supervisors, and its name is unique among its owner's. Its id is random, so that it tells nothing of other people's searches.

@@ -105,5 +105,22 @@ pub Migrations is db.Schema {
           add column own_downstream_invert_mm bigint
         """,
     ).block_rollback(),
+    // This does what fields.with_plain_marks does, to the keys that are already stored. An older
+    // build would store keys that no search finds, so it mustn't start.
+    db.step(
+      "give_keys_plain_marks",
+      """
+        update pipe set
+          material_key = regexp_replace(regexp_replace(material_key, gap, ' ', 'g'), curly, '''', 'g'),
+          street_key = regexp_replace(regexp_replace(street_key, gap, ' ', 'g'), curly, '''', 'g')
+        from (
+          select '‘|’' as curly,
+            '(?: |\u{85}|\u{a0}|\u{1680}|\u{2000}|\u{2001}|\u{2002}|\u{2003}|\u{2004}|\u{2005}|'
+              || '\u{2006}|\u{2007}|\u{2008}|\u{2009}|\u{200a}|\u{2028}|\u{2029}|\u{202f}|'
+              || '\u{205f}|\u{3000})+' as gap
+        ) marks
+        where (material_key ~ '  |[^ -~]' or street_key ~ '  |[^ -~]')
+        """,
+    ).block_rollback(),
   ]
 }

@@ -9,7 +9,7 @@ import server/db { Tx }
 import server/http { Created, Patch, SignedIn }
 import server/verbs { Verbs }
 import ./access { Recorder }
-import ./fields { Code, Name }
+import ./fields { Code, Name, with_plain_marks }
 import ./grade { Diameter, Elevation, Flag, Length, Minimum, Profile, Slope }
 import ./manholes
 
@@ -39,17 +39,19 @@ pub data Pipe {
 pub Pipe is Json { writes_null = true }
 pub Pipe is Row
 
-// Searches compare the keys, so that PVC and pvc are one material.
+// Searches compare the keys, so that PVC and pvc are one material, as are names that look the same.
 data Stored { pipe: Pipe, material_key: Text?, street_key: Text? }
 Stored is Row { keyed_by = ["code"] }
 
 fn Stored.of(pipe: Pipe) -> Stored {
   Stored {
     pipe,
-    material_key: pipe.material.map(name => unicode.name_key(name)),
-    street_key: pipe.street.map(name => unicode.name_key(name)),
+    material_key: pipe.material.map(name => key_of(name)),
+    street_key: pipe.street.map(name => key_of(name)),
   }
 }
+
+fn key_of(name: Name) -> Text { with_plain_marks(unicode.name_key(name)) }
 
 // ## What's worked out from it
 

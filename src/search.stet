@@ -9,6 +9,7 @@ import server/http { SignedIn }
 import server/owned
 import server/verbs { Verbs }
 import ./access
+import ./fields { with_plain_marks }
 import ./grade { Flag, Slope }
 import ./pipes { Graded, Measured }
 
@@ -113,6 +114,7 @@ fn fields() -> List<FieldOf<Searchable>> {
 // ## Spaces and case
 // A stored key has no spaces at its ends, so they're dropped from a text that's compared with all
 // of one. They count in a text that's looked for inside one, or "Oak " would find Oakland Road.
+// A key's gaps and apostrophes are plain ones, so every text's are made plain too.
 //
 // A key is in lower case, as a flag is. A code is compared and sorted in its own capitals, since
 // its key would have no index, and would put '_' before the letters. So a text is put in capitals
@@ -164,9 +166,10 @@ fn respell_side(edit side: Operand, comparison: Comparison, other: Operand) {
 }
 
 fn respell_text(edit value: Value, comparison: Comparison, other: Operand) {
-  :text(text) = value else return
+  :text(typed) = value else return
+  text = with_plain_marks(typed)
   if comparison == :equal and other is :field(name) and name.text == "flag" { check_flag(text) }
-  if comparison is not :contains | :starts_with | :like { value = :text(unicode.trim(text)) }
+  value = :text(if comparison is :contains | :starts_with | :like { text } else { text.trim() })
   if is_code(other) and untrimmed_key(value) is :text(key) { value = :text(key.upper_ascii()) }
 }
 

@@ -129,11 +129,17 @@ test "a search by any short text finds what a plain comparison of the names does
           "not ({field} in ('{text}') or '{text}' < {field})",
         ]
 
+        sought = text.replace("   ", " ").replace("  ", " ")
         for which, condition in conditions {
           var codes = List<Text>()
           for i, typed in names {
             (name, whole) = (unicode.lower(typed.trim()), text.trim())
-            if [name.contains(text), name.starts_with(text), name == whole, name < whole][which] {
+            if [
+              name.contains(sought),
+              name.starts_with(sought),
+              name == whole,
+              name < whole,
+            ][which] {
               codes.push("P{i.zero_pad(2)}")
             }
           }

@@ -69,8 +69,8 @@ test "a filter keeps the flagged pipes that a search finds, in the spreadsheet's
     }
 
     expect sheet_for(sue, `flag = "ok"`) == [heading]
-    for ignored in ["sort=code", "sort=colour", "limit=1"] {
-      expect sue.get("/flagged.csv?{ignored}").body == sue.get("/flagged.csv").body
+    for refused in ["sort=code", "sort=colour", "limit=1"] {
+      expect sue.get("/flagged.csv?{refused}").status() == 400
     }
   })
 }
@@ -264,7 +264,7 @@ test "ranking adds each pipe's area, puts the largest first, and follows the sur
 
     heading = "{usual[0]}|accumulated_area_m2"
     expect ranked_for(sue) == [heading, "{p3}|700", "{p5}|100", "{p1}|100"]
-    expect rows_in(sue.get("/flagged.csv?rank=area&sort=-code")) == ranked_for(sue)
+    expect sue.get("/flagged.csv?rank=area&sort=-code").status() == 400
 
     expect ranked_for(sue, `street = "elm road"`) == [heading, "{p3}|700"]
     expect ranked_for(sue, `flag = "ok"`) == [heading]

@@ -1,0 +1,1 @@
+// Refusing a query's parameter that its route doesn't take.

@@ -44,7 +44,8 @@ None.
 - A filter's codes match in any case, but a code is recorded, and named in a route's path, in capitals. Codes are in the order of those capitals, so `_` comes after the letters.
 - A search that names a flag that doesn't exist can't be saved. One that's already saved can be listed and removed, and running it gets 400.
 - A saved search is private, even from supervisors, and its name is unique among its owner's. Its id is random, so that it tells nothing of other people's searches.
-- The spreadsheet refuses a filter just as a search does, and ignores `sort`. An empty `rank` is the same as none, and any other but `area`, in lower case, gets 400.
+- A parameter's name has to match in case too. If a request has several that its route doesn't take, the 400 names the first. It comes after any 401 or 403, and before a bad value's 400 or a saved search's 404.
+- The spreadsheet refuses a filter just as a search does. An empty `rank` is the same as none, and any other but `area`, in lower case, gets 400.
 - A ranked pipe's area is the total of its upstream manhole as it was recorded, for a reverse pipe too. Each pipe that leaves a manhole shows all of its total, and a filter changes no area. The areas and the other cells are of the same moment.
 - Ranked pipes that have the same area, or have none, are in the spreadsheet's usual order: the lowest slope first, and then by code.
 - The spreadsheet is CSV. A cell that a spreadsheet would run as a formula, or a code or name that it would turn into a number or a date, such as 007 or SEP-1, begins with `'`. Months are only known by their English names.

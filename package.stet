@@ -9,7 +9,8 @@ limits src/main.stet
   only src/access may use server/tables
   nobody may use db.unchecked
 
-  // A refusal may name a pipe by its code, and repeats no other text that someone typed.
+  // A refusal may name a pipe by its code, or the field or parameter that's wrong, and repeats no
+  // other text that someone typed.
   only src/manholes may use error.any_text
 
   // Only a start may go round the ranks, to settle who the head is.

@@ -8,6 +8,7 @@ import server/owned
 import server/verbs { Verbs }
 import ./access
 import ./fields { Code }
+import ./parameters { Only, Paged }
 import ./survey { Catchment, Edge, Loop, Node, Survey }
 
 // These aren't `query` routes, so that they give their connection back before they compute.
@@ -31,6 +32,7 @@ pub fn load(edit tx: Tx) -> Survey {
 
 fn list_catchments(
   _: SignedIn<Text>,
+  _: Only<Paged>,
   request: Request,
   paging: owned.Wanted<500>,
 ) -> Page<Catchment> {

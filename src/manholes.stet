@@ -10,6 +10,7 @@ import ./access { Recorder }
 import ./drainage { Area }
 import ./fields { Code }
 import ./grade { Elevation }
+import ./parameters { Only, Paged }
 
 pub fn add_routes(edit router: http.Router<Text>) {
   router.read("GET /manholes", list_manholes)
@@ -43,7 +44,7 @@ fn Manhole.check_own_inverts(self, edit tx: Tx) {
 
 pub fn find(edit tx: Tx, code: Code) -> Manhole? { tx.find<Manhole>(access.manholes(), code) }
 
-fn list_manholes(_: SignedIn<Text>, paging: owned.Wanted<500>) -> Page<Manhole> {
+fn list_manholes(_: SignedIn<Text>, _: Only<Paged>, paging: owned.Wanted<500>) -> Page<Manhole> {
   db.page<Manhole>(access.manholes(), "code", paging.page())
 }
 

@@ -6,6 +6,7 @@ import server/sheets
 import server/verbs { Verbs }
 import ./access { Analyst }
 import ./catchment { unsound }
+import ./parameters { Only }
 import ./pipes { Graded, Measured }
 import ./search
 import ./survey { Survey }
@@ -21,8 +22,9 @@ type Rank = area
 
 // A blank filter lists every flagged pipe.
 data Wanted is http.Query { filter: Text = "", rank: Rank? }
+Wanted is parameters.Names { names = ["filter", "rank"] }
 
-fn download(_: Analyst, request: Request, wanted: Wanted) -> Response {
+fn download(_: Analyst, _: Only<Wanted>, request: Request, wanted: Wanted) -> Response {
   sheet = match wanted.rank {
     none => usual_sheet(request, wanted.filter)
     some(:area) => ranked_sheet(request, wanted.filter)

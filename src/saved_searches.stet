@@ -7,6 +7,7 @@ import server/http { Created }
 import server/verbs { Verbs }
 import ./access { Analyst }
 import ./fields { Name }
+import ./parameters { Only, Paged }
 import ./pipes { Graded }
 import ./search { Paging, Search }
 
@@ -20,11 +21,17 @@ pub fn add_routes(edit router: http.Router<Text>) {
 data NewSearch is Json { name: Name, filter: Text, sort: Text = "" }
 data Saved is Json, Row { id: Int, name: Text, filter: Text, sort: Text }
 
-fn list_searches(analyst: Analyst, edit tx: Tx, paging: Paging) -> Page<Saved> {
+fn list_searches(analyst: Analyst, edit tx: Tx, _: Only<Paged>, paging: Paging) -> Page<Saved> {
   tx.page<Saved>(access.searches_of(analyst), "name", paging.page())
 }
 
-fn run_search(analyst: Analyst, edit tx: Tx, id: Int, paging: Paging) -> Page<Graded> {
+fn run_search(
+  analyst: Analyst,
+  edit tx: Tx,
+  _: Only<Paged>,
+  id: Int,
+  paging: Paging,
+) -> Page<Graded> {
   saved = error.found(tx.find<Saved>(access.searches_of(analyst), id))
   search.results(edit tx, Search { filter: saved.filter, sort: saved.sort }, paging.page())
 }

@@ -11,16 +11,24 @@ import server/verbs { Verbs }
 import ./access
 import ./fields { with_plain_marks }
 import ./grade { Flag, Slope }
+import ./parameters { Only }
 import ./pipes { Graded, Measured }
 
 pub fn add_routes(edit router: http.Router<Text>) { router.query("GET /pipes", search_pipes) }
 
 // A blank filter matches every pipe, and a blank sort orders them by code.
 pub data Search is http.Query { filter: Text = "", sort: Text = "" }
+Search is parameters.Names { names = ["filter", "sort", "limit", "after"] }
 
 pub type Paging = owned.Wanted<500>
 
-fn search_pipes(_: SignedIn<Text>, edit tx: Tx, search: Search, paging: Paging) -> Page<Graded> {
+fn search_pipes(
+  _: SignedIn<Text>,
+  edit tx: Tx,
+  _: Only<Search>,
+  search: Search,
+  paging: Paging,
+) -> Page<Graded> {
   results(edit tx, search, paging.page())
 }
 

@@ -1,0 +1,1 @@
+// The log's line for each manhole or pipe that's removed.

@@ -19,6 +19,7 @@ None.
 13. Ranking the spreadsheet never changes which pipes are listed, or a cell that they already had.
 14. In the ranked spreadsheet, every pipe with no area is above every pipe that has one, and among the rest no pipe is above one that drains a larger area.
 15. The spaces that make a gap between words, and the choice among ', ‘ and ’, never change which pipes a filter finds.
+16. The log has all that was recorded for each manhole or pipe that's removed.
 
 ## Other rules
 - A manhole's or a pipe's code is 1 to 40 capitals, digits, `-`, `_` or `.`, and begins with a capital or a digit. It can't be changed. Recording one again gets 409, so a repeated request never adds a second row.
@@ -34,6 +35,7 @@ None.
 - A pipe's shortfall is the fewest whole millimetres of extra fall that would make it ok, whether or not its manholes have room for that.
 - A pipe joins two different manholes that are already recorded. Several pipes may join the same two.
 - A manhole can't be removed while it has pipes.
+- A removal's line is written just after the removal is saved, or after a crash by whichever copy of the service runs next. A crash can repeat it, word for word. Its `time` is when the removal was made, and it leaves out a field that had no value.
 - A pipe that closes a loop is accepted, and the loop is then reported. Loops that share a manhole are reported as one.
 - A manhole on a loop has no total. One below a loop totals every manhole upstream of it, the loop's included, each once.
 - Area drains the way that a pipe was recorded, from its upstream manhole to its downstream one, whatever the inverts say.

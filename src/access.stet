@@ -43,14 +43,14 @@ pub fn check_may_give(supervisor: Staff<Text>, role: Role) {
 }
 
 // Someone who may change the survey: a surveyor or a supervisor.
-pub check Recorder {}
+pub check Recorder { pub readonly id: Text }
 
 pub Recorder is verbs.Caller<Text> {
   checks = ["not an engineer"]
 
   fn admit(take by: SignedIn<Text>, _given: (), edit _tx: verbs.NoDatabase) -> Recorder {
     check_may_record(by.role)
-    Recorder {}
+    Recorder { id: by.id }
   }
 
   // `by.role` was read before the body arrived, which takes as long as its sender likes. The

@@ -20,6 +20,7 @@ import ./manholes
 import ./minimum_grade
 import ./people
 import ./pipes
+import ./removals
 import ./repair_sheet
 import ./saved_searches
 import ./search
@@ -49,6 +50,7 @@ fn add_routes(edit router: http.Router<Text>) {
   catchment.add_routes(edit router)
   repair_sheet.add_routes(edit router)
   router.background(code_mail.send_queued)
+  router.background(removals.log_queued)
   router.health("/healthz", () => true)
 }
 

@@ -11,6 +11,7 @@ import ./drainage { Area }
 import ./fields { Code }
 import ./grade { Elevation }
 import ./parameters { Only, Paged }
+import ./removals
 
 pub fn add_routes(edit router: http.Router<Text>) {
   router.read("GET /manholes", list_manholes)
@@ -78,5 +79,8 @@ fn remove_manhole(recorder: Recorder, edit tx: Tx, code: Code) {
     fail error.conflict("Remove or move this manhole's pipes first.", code: "has_pipes")
   }
 
-  tx.must_change("delete from {access.manholes_for(recorder)} where code = {code}")
+  removed = tx.execute_one<Manhole>(
+    "delete from {access.manholes_for(recorder)} where code = {code} returning *"
+  )
+  removals.note(edit tx, recorder, :manhole, error.found(removed))
 }

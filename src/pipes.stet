@@ -12,6 +12,7 @@ import ./access { Recorder }
 import ./fields { Code, Name, with_plain_marks }
 import ./grade { Diameter, Elevation, Flag, Length, Minimum, Profile, Slope }
 import ./manholes
+import ./removals
 
 pub fn add_routes(edit router: http.Router<Text>) {
   router.query("GET /pipes/:code", show_pipe)
@@ -215,5 +216,7 @@ fn correct_pipe(recorder: Recorder, edit tx: Tx, code: Code, patch: Patch<Pipe>)
 }
 
 fn remove_pipe(recorder: Recorder, edit tx: Tx, code: Code) {
-  tx.must_change("delete from {access.pipes_for(recorder)} where code = {code}")
+  removed =
+    tx.execute_one<Pipe>("delete from {access.pipes_for(recorder)} where code = {code} returning *")
+  removals.note(edit tx, recorder, :pipe, error.found(removed))
 }

@@ -63,3 +63,10 @@ token=$supervisor
 call /flagged.csv > flagged.csv
 test "$(wc -l < flagged.csv)" -eq 9
 test "$(grep -c 'reverse.*-0\.0200' flagged.csv)" -eq 8
+
+# A pipe that's removed is recorded again from the log, as README.md says.
+before=$(call /pipes/P1-1 -X PATCH --json '{"street": "O'\''Neill \"Old\" Straße"}')
+call /pipes/P1-1 -X DELETE
+eventually grep -q '"msg":"removed"' server.log
+pipe=$(grep '"msg":"removed".*"pipe":{"code":"P1-1"' server.log | tail -1 | sed 's/.*"pipe"://; s/}$//')
+test "$(call /pipes --json "$pipe")" = "$before"

@@ -161,7 +161,10 @@ fn respell(edit filter: Filter) {
       respell_side(edit left, comparison, right)
       respell_side(edit right, comparison, left)
     }
-    :one_of(other, values) => for edit value in values { respell_text(edit value, :equal, other) }
+    :one_of(other, values) => {
+      for edit value in values { respell_text(edit value, :equal, other) }
+      if edit other is :value(value) { respell_text(edit value, :equal, :value(:null)) }
+    }
   }
 }
 

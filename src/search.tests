@@ -500,6 +500,7 @@ fn check_lookalike_streets(client: TestClient) {
     (`street = "St John's Road"`, "J1 J2"),
     (`street contains "john’s"`, "J1 J2"),
     (`material in ("vitrified clay")`, "J3"),
+    (`code = "S1" and "‘t  Hof" in ("'t Hof")`, "S1"),
   ] {
     expect (filter, codes_in(find(client, filter))) == (filter, codes)
   }

@@ -1,7 +1,7 @@
 import tasks
 import server/scenarios {
-  Reply, TestClient, anonymous, checkpoint, consistently, day, kill, move_clock, set_peer, start,
-  wait,
+  Checkpoint, Reply, TestClient, anonymous, checkpoint, consistently, day, kill, move_clock,
+  set_peer, start, wait,
 }
 import ./main { change_rows, with_server }
 import ./manholes { record_manhole }
@@ -327,5 +327,61 @@ test "an ordinary supervisor can't appoint another, and the rest of that request
     ]
 
     expect choose_password(code, "cal's password").status() == 204
+  })
+}
+
+// ## Enabling someone again
+
+fn mails_sent(since: Checkpoint) -> Int {
+  wait(20s)
+  since.outgoing_calls("MAIL").size
+}
+
+fn set_disabled(supervisor: TestClient, path: Str, is_disabled: Bool) {
+  expect supervisor.patch(path, json.encode(AccessChange { role: none, is_disabled })).status()
+    == 204
+}
+
+// Returns the path of someone who's just been invited by the head, and their code.
+fn invitee(name: Str, role: Role) -> (Text, Text) {
+  since = checkpoint()
+  id = invite_as(signed_in("sue"), name, role).text_at("id")
+  ("/people/{id}", mailed_code(name, since))
+}
+
+test "someone who's enabled before they've chosen a password is invited again, once" {
+  with_server(() => {
+    (sue, sam) = (signed_in("sue"), joined("sam", :supervisor))
+    (eve, first) = invitee("eve", :surveyor)
+    set_disabled(sue, eve, true)
+
+    since = checkpoint()
+    set_disabled(sam, eve, false)
+    expect mails_sent(since) == 1
+    second = mailed_code("eve", since)
+    expect sue.get("/people").text_at("items.2.invited_by") == "sam@example.com"
+    expect choose_password(first, "eve's password").status() == 403
+
+    set_disabled(sue, eve, false)
+    expect mails_sent(since) == 1
+    move_clock(day * 7 - 2m)
+    expect choose_password(second, "eve's password").status() == 204
+
+    for is_disabled in [true, false] { set_disabled(sue, eve, is_disabled) }
+    expect mails_sent(since) == 1
+    login = try_login("eve", "eve's password")
+    expect login.text_at("role") == "surveyor" and login.text_at("invited_by") == "sam@example.com"
+  })
+}
+
+test "a supervisor who may not enable someone sends them nothing" {
+  with_server(() => {
+    (sue, sam) = (signed_in("sue"), joined("sam", :supervisor))
+    (bob, _) = invitee("bob", :supervisor)
+    set_disabled(sue, bob, true)
+
+    since = checkpoint()
+    expect sam.patch(bob, `{"is_disabled":false}`).status() == 403
+    expect mails_sent(since) == 0 and roster(sue)[2] == "bob@example.com supervisor disabled"
   })
 }

@@ -202,6 +202,10 @@ fn Department.change(edit self, by: Str, name: Str, role: Str?, is_disabled: Boo
   if not may { return }
 
   edit person = @people[name]
+  if person.is_invited and person.is_disabled and not is_disabled {
+    person.invited_by = "{by}@example.com"
+  }
+
   (person.role, person.is_disabled) = (role else person.role, is_disabled)
   if is_disabled { _ = @sessions.swap_remove(name) }
   if not (is_disabled or person.is_invited or @sessions.has(name)) {

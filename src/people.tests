@@ -385,3 +385,71 @@ test "a supervisor who may not enable someone sends them nothing" {
     expect mails_sent(since) == 0 and roster(sue)[2] == "bob@example.com supervisor disabled"
   })
 }
+
+// Sue invited Eve, and then this happened.
+type History = nothing | code_expired | chose_password | inviter_not_recorded
+
+test "whatever a change of access is, it only mails someone who'd be locked out, who can then get in" {
+  set_time_limit(2m)
+  (history, was_disabled) = (each(History.all), each(false, true))
+  (is_disabled, role): (Bool?, Role?) = each(
+    (some(false), none),
+    (some(false), some(Role.engineer)),
+    (some(false), some(Role.supervisor)),
+    (some(true), none),
+    (none, some(Role.engineer)),
+  )
+  with_server(() => {
+    (sue, sam) = (signed_in("sue"), joined("sam", :supervisor))
+    (eve, old_code) = invitee("eve", :surveyor)
+    match history {
+      :nothing => {}
+      :code_expired => move_clock(day * 8)
+      :chose_password => expect choose_password(old_code, "eve's password").status() == 204
+      :inviter_not_recorded => change_rows("delete from invitation")
+    }
+
+    set_disabled(sue, eve, was_disabled)
+    (before, since) = (sue.get("/people"), checkpoint())
+    status = sam.patch(eve, json.encode(AccessChange { role, is_disabled })).status()
+    expect status == if role == :supervisor { 403 } else { 204 }
+
+    is_back = status == 204 and was_disabled and is_disabled == false
+    needs_code = is_back and history != :chose_password
+    (mails, after) = (mails_sent(since), sue.get("/people"))
+    expect mails == if needs_code { 1 } else { 0 }
+    if status == 403 { expect after.body == before.body }
+    expect after.json_at("items.2.invited_by")
+      == if needs_code { `"sam@example.com"` } else { before.json_at("items.2.invited_by") }
+
+    old_code_is_good =
+      history is :nothing | :inviter_not_recorded and not was_disabled and is_disabled != true
+    expect choose_password(old_code, "eve's password").status()
+      == if old_code_is_good { 204 } else { 403 }
+    if needs_code {
+      expect choose_password(mailed_code("eve", since), "eve's password").status() == 204
+    }
+
+    if is_back {
+      expect try_login("eve", "eve's password").text_at("role") == (role else :surveyor).name
+    }
+  })
+}
+
+test "if two supervisors enable someone at once, they get one mail, and its code works" {
+  set_time_limit(2m)
+  with_server(() => {
+    supervisors = [signed_in("sue"), joined("sam", :supervisor)]
+    (eve, _) = invitee("eve", :engineer)
+    set_disabled(supervisors[0], eve, true)
+
+    since = checkpoint()
+    simulate(only: [], () => {
+      _ = tasks.map_index(2, i => set_disabled(supervisors[i], eve, false))
+    })
+
+    expect mails_sent(since) == 1
+    expect choose_password(mailed_code("eve", since), "eve's password").status() == 204
+    expect try_login("eve", "eve's password").text_at("role") == "engineer"
+  })
+}

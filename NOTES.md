@@ -54,6 +54,7 @@ None.
 - A mailed code works once. An invitation's lasts a week, and a forgotten password's an hour. While a code is unused, asking for another within ten minutes sends nothing.
 - Anyone who knows an invited address can ask for a new code, and so renew the invitation without end. The code goes only to that mailbox, and lasts a week again. Once it has expired, only a supervisor can invite them again. A new code ends the one before it.
 - Inviting someone again before they've chosen a password ends their old code, and sets their role anew. An invitation outlasts its supervisor, so disable the person to withdraw it.
+- Enabling a disabled person who has never chosen a password mails them one new code, even if their invitation had expired. Their old code stays dead, their `invited_by` becomes whoever enabled them, and they keep their role unless that request changes it. Enabling anyone else sends nothing, so someone whom an older build enabled, and left with no code, has to be invited again.
 - A password has at least 8 characters and can't be a well-known one. Choosing one signs that person out everywhere, and a session otherwise lasts 30 days.
 - Only the head can change, disable or invite again another supervisor.
 - Only the head can invite someone as a supervisor, or change a role to supervisor. Any other supervisor gets 403, nothing in that request takes effect, and no mail goes out.

@@ -126,6 +126,10 @@ pub fn inviters() -> sql.Rows<Inviter> {
     """
 }
 
+pub fn addresses_for(_: Staff<Text>) -> sql.Rows<members_sql.MemberName> {
+  members_sql.member_names()
+}
+
 pub fn invitations_for(_: Staff<Text>) -> sql.Writable<Invitations, sql.Everyone> {
   Invitations.rows()
 }

@@ -71,14 +71,19 @@ data Invitation is Json { email: Text, role: Role }
 // Inviting someone again, before they've chosen a password, mails them a new code.
 fn invite(supervisor: Staff<Text>, edit tx: Tx, sent: Invitation) -> Created<Person> {
   access.check_may_give(supervisor, sent.role)
-  member = password_reset.invite(edit tx, sent.email, members.as_staff(supervisor), accounts)
+  member = send_invitation(supervisor, edit tx, sent.email)
   members.set_role(edit tx, member.id, sent.role.rank, members.as_staff(supervisor), accounts)
+  Created(person(edit tx, Member { ..member, role: sent.role.rank }))
+}
+
+fn send_invitation(supervisor: Staff<Text>, edit tx: Tx, email: Str) -> Member {
+  member = password_reset.invite(edit tx, email, members.as_staff(supervisor), accounts)
   tx.must_change("""
     insert into {access.invitations_for(supervisor)} (member_id, supervisor_id)
     values ({member.id}, {supervisor.id})
     on conflict (member_id) do update set supervisor_id = excluded.supervisor_id
     """)
-  Created(person(edit tx, Member { ..member, role: sent.role.rank }))
+  member
 }
 
 data AccessChange { role: Role?, is_disabled: Bool? }
@@ -94,10 +99,34 @@ fn change_access(supervisor: Staff<Text>, edit tx: Tx, id: Str, change: AccessCh
 
   permission = members.as_staff(supervisor)
   if change.is_disabled == true { members.disable(edit tx, id, permission, accounts) }
-  if change.is_disabled == false { members.enable(edit tx, id, permission, accounts) }
+  if change.is_disabled == false { enable(supervisor, edit tx, id) }
 
   // This comes last, since a promotion may put them out of the caller's reach.
   if change.role is some(role) {
     members.set_role(edit tx, id, role.rank, permission, accounts)
+  }
+}
+
+// Disabling someone ends their code, so one who has no password needs a new invitation to get in.
+fn enable(supervisor: Staff<Text>, edit tx: Tx, id: Str) {
+  addresses = access.addresses_for(supervisor)
+  email = error.found(tx.one<Text>("select name from {addresses} where id = {id}"))
+  was_invited = is_invited(supervisor, edit tx, email)
+  members.enable(edit tx, id, members.as_staff(supervisor), accounts)
+  if not was_invited and is_invited(supervisor, edit tx, email) {
+    _ = send_invitation(supervisor, edit tx, email)
+  }
+}
+
+// Whether a person's status is `invited`. The library can't read an account in a transaction, and
+// an earlier read could be out of date. But it refuses to invite anyone who's active or disabled,
+// so this tries to, and undoes that.
+fn is_invited(supervisor: Staff<Text>, edit tx: Tx, email: Str) -> Bool {
+  tx.savepoint(trial => {
+    _ = password_reset.invite(edit trial, email, members.as_staff(supervisor), accounts)
+    trial.rollback()
+    true
+  }) catch error.Error { status: 409, .. } {
+    false
   }
 }

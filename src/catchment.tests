@@ -3,6 +3,8 @@ import server/scenarios { Reply, TestClient, set_peer, wait }
 import ./main { with_server }
 import ./manholes { record_manhole }
 import ./pipes { between, record_pipe }
+import ./repair_sheet { areas_in, ranked_for }
+import ./search { pages_of }
 import ./sign_in { signed_in }
 
 with scenarios
@@ -79,6 +81,26 @@ test "a manhole on a loop has no total, until the loop is mended" {
     expect sue.get("/catchments/B").json_at("is_on_loop") == "true"
     _ = sue.delete("/pipes/CB")
     expect totals_in(sue.get("/catchments")) == "1 11 111 1111 10000"
+  })
+}
+
+test "between and below two loops, a total is the same alone, on a page or in a ranking" {
+  with_network(["AB", "BA", "BC", "CD", "DE", "ED"], sue => {
+    for (code, area) in [("F", 100_000), ("G", 0)] { record_manhole(sue, code, 0, area) }
+    for code in ["EF", "CF", "FG"] { record_pipe(sue, between(code, code[..1], code[1..])) }
+
+    alone = ["A", "B", "C", "D", "E", "F", "G"].map(code => sue.get("/catchments/{code}"))
+    expect alone.map(reply => reply.json_at("accumulated_area_m2")).join(" ")
+      == "null null 111 null null 111111 111111"
+    expect pages_of(sue, "/catchments?limit=2").map(page => totals_in(page))
+      == ["null null", "111 null", "null 111111", "111111"]
+    expect areas_in(ranked_for(sue)) == "AB: BA: BC: DE: ED: EF: FG:111111 CD:111 CF:111"
+  })
+}
+
+test "an empty survey has no catchments" {
+  with_server(() => {
+    expect signed_in("sue").get("/catchments").body == `{"items":[]}`
   })
 }
 

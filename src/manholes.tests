@@ -60,6 +60,15 @@ test "a reading that can't be right is refused" {
   })
 }
 
+test "a code has up to 40 characters, and an area is up to 1,000 square kilometres" {
+  with_server(() => {
+    sue = signed_in("sue")
+    expect post_manhole(sue, "A".repeat(40), 9000, 0, 1_000_000_000).status() == 201
+    expect post_manhole(sue, "A".repeat(41), 9000, 0, 0).status() == 400
+    expect post_manhole(sue, "B", 9000, 0, 1_000_000_001).status() == 400
+  })
+}
+
 test "manholes are listed by code, a page at a time" {
   with_server(() => {
     sue = signed_in("sue")

@@ -34,6 +34,16 @@ test "a mistyped parameter is refused by name, once the caller is known to be al
   })
 }
 
+test "a refusal names the first unknown parameter or a repeated one, and comes before a 404" {
+  with_server(() => {
+    sue = signed_in("sue")
+    expect_named(sue.get("/pipes?zz=1&aa=2"), "zz")
+    expect_named(sue.get("/pipes?filter=true&filter=true"), "filter")
+    expect sue.get("/searches/1/pipes").status() == 404
+    expect_named(sue.get("/searches/1/pipes?sort=code"), "sort")
+  })
+}
+
 test "each list takes just its own parameters, however the others are spelled or sent" {
   set_time_limit(2m)
   (route, taken) = each(

@@ -163,6 +163,19 @@ test "someone who's disabled is signed out and kept out, until they're enabled" 
   })
 }
 
+test "a change of access that's empty, has a null or names nobody is refused" {
+  with_server(() => {
+    sue = signed_in("sue")
+    (ann, _) = invitee("ann", :surveyor)
+    for change in [`{}`, `{"role":null,"is_disabled":true}`] {
+      expect sue.patch(ann, change).status() == 400
+    }
+
+    expect sue.get("/people").text_at("items.1.status") == "invited"
+    expect sue.patch("/people/nobody", `{"is_disabled":false}`).status() == 404
+  })
+}
+
 test "the first supervisor can demote the others, and nobody can shut her out" {
   with_server(() => {
     (sue, sam) = (signed_in("sue"), joined("sam", :supervisor))

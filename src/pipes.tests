@@ -78,6 +78,16 @@ test "a pipe needs a length and two recorded manholes" {
   })
 }
 
+test "a street has up to 100 characters, however many bytes they take" {
+  with_two_manholes(ann => {
+    record_pipe(ann, between("P-1", "A", "B"))
+    for (count, status) in [(100, 200), (101, 400)] {
+      change = json.object().put("street", "é".repeat(count)).finish()
+      expect signed_in("sue").patch("/pipes/P-1", change).status() == status
+    }
+  })
+}
+
 test "a manhole can't be removed until its pipes have been" {
   with_two_manholes(ann => {
     record_pipe(ann, between("P-1", "A", "B"))

@@ -41,6 +41,16 @@ test "the spreadsheet has the flagged pipes and no others, worst first" {
   })
 }
 
+test "an empty survey's spreadsheet is a byte order mark and one line of headings" {
+  with_server(() => {
+    sue = signed_in("sue")
+    headings = "code,flag,slope_permille,street,material,diameter_mm,length_mm,upstream,"
+      + "upstream_invert_mm,downstream,downstream_invert_mm,minimum_permille,shortfall_mm"
+    expect sue.get("/flagged.csv").body == "\u{feff}{headings}\r\n"
+    expect sue.get("/flagged.csv?rank=area").body == "\u{feff}{headings},accumulated_area_m2\r\n"
+  })
+}
+
 test "the spreadsheet follows a corrected invert and a new minimum" {
   with_server(() => {
     sue = signed_in("sue")
@@ -224,7 +234,7 @@ test "a code or a name is marked if it spells a date or a time, and not for havi
 // ## Ranking by area
 
 // Each row's code and area, as in "P-3:700 P-5:100".
-fn areas_in(sheet: [Text]) -> Text {
+pub fn areas_in(sheet: [Text]) -> Text {
   sheet[1..].map(row => "{row.cut('|').0}:{row.cut_last('|').1 else "?"}").join(" ")
 }
 
@@ -281,6 +291,22 @@ test "ranking adds each pipe's area, puts the largest first, and follows the sur
     expect sue.delete("/pipes/P-2").status() == 204
     expect sue.patch("/manholes/F", `{"area_m2":0}`).status() == 200
     expect areas_in(ranked_for(sue)) == "P-3:501 P-0:101 P-1:101 P-5:0"
+  })
+}
+
+test "a ranked row has the same marked cells as the usual one, and then a plain area" {
+  with_server(() => {
+    sue = signed_in("sue")
+    expect post_manhole(sue, "SEP-1", 9000, -20, 7).status() == 201
+    expect post_manhole(sue, "MH-2", 9000, 0, 0).status() == 201
+    record_pipe(sue, Pipe {
+      ..between("007", "SEP-1", "MH-2"),
+      street: "=1+1",
+      material: `6", clay`,
+    })
+
+    row = `'007|reverse|-0.4000|'=1+1|6", clay||50000|'SEP-1|-20|MH-2|0|5.0000|270`
+    expect sheet_for(sue)[1..] == [row] and ranked_for(sue)[1..] == ["{row}|7"]
   })
 }
 

@@ -4,7 +4,7 @@ import ./main { change_rows, with_server }
 import ./manholes { record_manhole }
 import ./people { joined }
 import ./pipes { between, record_pipe }
-import ./search { codes_in, expect_flags_named, record_town }
+import ./search { codes_in, expect_flags_named, pages_of, record_oaks, record_town }
 import ./sign_in { signed_in }
 
 with scenarios
@@ -24,6 +24,20 @@ test "a saved search is run on the survey as it is now" {
     expect ed.get("/searches").text_at("items.0.name") == "Flat clay"
     expect ed.delete("/searches/{id}").status() == 204
     expect ed.get("/searches/{id}/pipes").status() == 404
+  })
+}
+
+test "saved searches and their pipes come a page at a time" {
+  with_server(() => {
+    sue = signed_in("sue")
+    record_oaks(sue)
+    ids = ["Oak", "Elm"].map(
+      name => post_search(sue, name, `street = "oak street"`, "-code").int_at("id")
+    )
+    expect pages_of(sue, "/searches?limit=1").map(page => page.text_at("items.0.name"))
+      == ["Elm", "Oak"]
+    expect pages_of(sue, "/searches/{ids[0]}/pipes?limit=1").map(page => codes_in(page))
+      == ["P3", "P1"]
   })
 }
 

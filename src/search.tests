@@ -96,6 +96,24 @@ test "a search for a whole word doesn't find it inside another" with scenarios {
   })
 }
 
+// P1 and P3 are on one street, which was typed in two ways.
+pub fn record_oaks(client: TestClient) {
+  for code in ["A", "B"] { record_manhole(client, code, 0) }
+  for (code, street) in [("P1", "Oak  Street"), ("P2", "Oakland Road"), ("P3", "OAK STREET")] {
+    record_pipe(client, Pipe { ..between(code, "A", "B"), street })
+  }
+}
+
+test "a pattern has to match all of a street or a code, in any case" with scenarios {
+  with_server(() => {
+    sue = signed_in("sue")
+    record_oaks(sue)
+    expect codes_in(find(sue, `street like "oak %"`)) == "P1 P3"
+    expect codes_in(find(sue, `code like "p_"`)) == "P1 P2 P3"
+    expect codes_in(find(sue, `street like "oak"`)) == ""
+  })
+}
+
 // Each text of up to three of these characters.
 fn short_texts(characters: [Str]) -> List<Text> {
   var texts: List<Text> = [""]
@@ -161,15 +179,19 @@ test "results are sorted, and come a page at a time" with scenarios {
   })
 }
 
-// Follows a search to its end, a pipe at a time.
-fn codes_by_pages(client: TestClient, sort: Str) -> Text {
-  var page = client.get("/pipes?sort={sort}&limit=1"), codes = codes_in(page)
-  while page.body.contains(`"next":`) {
-    page = client.get("/pipes?sort={sort}&limit=1&after={page.text_at("next")}")
-    codes.add(" {codes_in(page)}")
+// Follows a list to its end. The target already has a query, such as `?limit=1`.
+pub fn pages_of(client: TestClient, target: Str) -> List<Reply> {
+  var pages: List<Reply> = [client.get(target)]
+  while pages.last() is some(page) and page.body.contains(`"next":`) {
+    pages.push(client.get("{target}&after={page.text_at("next")}"))
   }
 
-  codes
+  pages
+}
+
+// Follows a search to its end, a pipe at a time.
+fn codes_by_pages(client: TestClient, sort: Str) -> List<Text> {
+  pages_of(client, "/pipes?sort={sort}&limit=1").map(page => codes_in(page))
 }
 
 test "a missing own invert is compared and sorted as a missing diameter is" with scenarios {

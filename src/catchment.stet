@@ -9,7 +9,8 @@ import server/verbs { Verbs }
 import ./access
 import ./fields { Code }
 import ./parameters { Only, Paged }
-import ./survey { Catchment, Edge, Loop, Node, Survey }
+import ./stored_survey
+import ./survey { Catchment, Loop, Node, Survey }
 
 // These aren't `query` routes, so that they give their connection back before they compute.
 pub fn add_routes(edit router: http.Router<Text>) {
@@ -21,13 +22,6 @@ pub fn add_routes(edit router: http.Router<Text>) {
   })
 }
 
-pub fn load(edit tx: Tx) -> Survey {
-  Survey {
-    manholes: tx.all<Node>("select code, area_m2 from {access.manholes()} order by code"),
-    pipes: tx.all<Edge>("select code, upstream, downstream from {access.pipes()} order by code"),
-  }
-}
-
 // ## Catchments
 
 fn list_catchments(
@@ -37,13 +31,13 @@ fn list_catchments(
   paging: owned.Wanted<500>,
 ) -> Page<Catchment> {
   claim if succeeds {
-    any load(_) returned recorded {
+    any stored_survey.load(_) returned recorded {
       every shown in result.items { recorded.is_right(shown) }
     }
   }
 
   (page, recorded) = db.snapshot(tx => {
-    (tx.page<Node>(access.manholes(), "code", paging.page()), load(edit tx))
+    (tx.page<Node>(access.manholes(), "code", paging.page()), stored_survey.load(edit tx))
   })
 
   codes = page.items.map(manhole => manhole.code)
@@ -52,12 +46,13 @@ fn list_catchments(
 
 fn show_catchment(_: SignedIn<Text>, request: Request, code: Code) -> Catchment {
   claim if succeeds {
-    result.code == code and any load(_) returned recorded { recorded.is_right(result) }
+    result.code == code
+      and any stored_survey.load(_) returned recorded { recorded.is_right(result) }
   }
 
   recorded = db.snapshot(tx => {
     _ = error.found(tx.find<Node>(access.manholes(), code))
-    load(edit tx)
+    stored_survey.load(edit tx)
   })
 
   catchments_in(recorded, [code], request)[0]
@@ -70,11 +65,7 @@ fn catchments_in(recorded: Survey, codes: [Text], request: Request) -> List<Catc
     }
   }
 
-  request.compute(() => recorded.catchments(codes) else unsound())
-}
-
-pub fn unsound() -> never {
-  panic("each manhole that's named is in the same snapshot, once")
+  request.compute(() => recorded.catchments(codes) else stored_survey.unsound())
 }
 
 // ## Loops
@@ -83,9 +74,9 @@ data Loops is Json { items: List<Loop> }
 
 fn list_loops(_: SignedIn<Text>, request: Request) -> Loops {
   claim if succeeds {
-    any load(_) returned recorded { recorded.is_report(result.items) }
+    any stored_survey.load(_) returned recorded { recorded.is_report(result.items) }
   }
 
-  recorded = db.snapshot(tx => load(edit tx))
-  Loops { items: request.compute(() => recorded.loops() else unsound()) }
+  recorded = db.snapshot(tx => stored_survey.load(edit tx))
+  Loops { items: request.compute(() => recorded.loops() else stored_survey.unsound()) }
 }

@@ -5,10 +5,10 @@ import server/http { Request, Response }
 import server/sheets
 import server/verbs { Verbs }
 import ./access { Analyst }
-import ./catchment { unsound }
 import ./parameters { Only }
 import ./pipes { Graded, Measured }
 import ./search
+import ./stored_survey
 import ./survey { Survey }
 
 pub fn add_routes(edit router: http.Router<Text>) {
@@ -49,7 +49,7 @@ fn usual_sheet(request: Request, filter: Str) -> csv.Writer {
 fn ranked_sheet(request: Request, filter: Str) -> csv.Writer {
   claim before ranked_sheet_of(written) {
     any Flagged.worst_first(_) returned listed {
-      any catchment.load(_) returned recorded { is_ranking(written, listed, recorded) }
+      any stored_survey.load(_) returned recorded { is_ranking(written, listed, recorded) }
     }
   }
 
@@ -58,11 +58,11 @@ fn ranked_sheet(request: Request, filter: Str) -> csv.Writer {
   var flagged = Flagged {}
   recorded = db.long_snapshot(edit flagged, (tx, kept) => {
     kept.add(tx.all<Measured>(found))
-    catchment.load(edit tx)
+    stored_survey.load(edit tx)
   })
 
   rows = flagged.worst_first()
-  request.compute(() => ranked_sheet_of(largest_first(rows, recorded) else unsound()))
+  request.compute(() => ranked_sheet_of(largest_first(rows, recorded) else stored_survey.unsound()))
 }
 
 // ## Which pipes are listed

@@ -5,11 +5,12 @@ import server/http { Request, Response }
 import server/sheets
 import server/verbs { Verbs }
 import ./access { Analyst }
+import ./flagged_pipes { Flagged }
 import ./parameters { Only }
 import ./pipes { Graded, Measured }
+import ./ranking { Ranked, is_ranking, largest_first }
 import ./search
 import ./stored_survey
-import ./survey { Survey }
 
 pub fn add_routes(edit router: http.Router<Text>) {
   // The sheet is sorted and written in memory, and a city's can need more than the usual limits.
@@ -39,7 +40,7 @@ fn usual_sheet(request: Request, filter: Str) -> csv.Writer {
   }
 
   // Reading in batches lets other requests have their turns, and keeps only the flagged pipes.
-  var flagged = Flagged {}
+  var flagged = Flagged()
   db.each_batch(search.all_found(filter), batch => flagged.add(batch))
 
   rows = flagged.worst_first()
@@ -55,7 +56,7 @@ fn ranked_sheet(request: Request, filter: Str) -> csv.Writer {
 
   // The pipes and the network have to be of one moment, and batches can't share their snapshot.
   found = search.all_found(filter)
-  var flagged = Flagged {}
+  var flagged = Flagged()
   recorded = db.long_snapshot(edit flagged, (tx, kept) => {
     kept.add(tx.all<Measured>(found))
     stored_survey.load(edit tx)
@@ -63,123 +64,6 @@ fn ranked_sheet(request: Request, filter: Str) -> csv.Writer {
 
   rows = flagged.worst_first()
   request.compute(() => ranked_sheet_of(largest_first(rows, recorded) else stored_survey.unsound()))
-}
-
-// ## Which pipes are listed
-
-spec fn flagged_among(read_pipes: [Measured]) -> [Graded] {
-  read_pipes.map(pipe => pipe.graded()).filter(pipe => pipe.flag != :ok)
-}
-
-// The flagged pipes among those that have been read. Only proofs keep the others.
-type Flagged { rows: List<Graded> = [], seen: ProofOnly<List<Measured>> = proof_only([]) }
-  claim @rows == flagged_among(@seen)
-
-fn Flagged.add(edit self, batch: [Measured]) {
-  claim @seen == old @seen + batch
-
-  @rows.append(batch.map(pipe => pipe.graded()).filter(pipe => pipe.flag != :ok))
-  @seen = proof_only(@seen + batch)
-}
-
-fn Flagged.worst_first(take self) -> List<Graded> {
-  spec seen = old @seen
-  claim is_permutation(result, flagged_among(seen))
-  claim every pipe in seen {
-    if pipe.graded().flag != :ok { result.has(pipe.graded()) }
-  }
-
-  claim every row in result {
-    row.flag != :ok and any pipe in seen { row == pipe.graded() }
-  }
-
-  // No pipe is sent for repair twice.
-  claim if seen.all_distinct(pipe => pipe.pipe.code) {
-    result.all_distinct(row => row.pipe.value.code)
-  }
-
-  // The lowest slope comes first, and pipes that tie stay in the order that they were read.
-  claim result.sorted((a, b) => a.slope_permille < b.slope_permille)
-  claim keeps_ties(
-    result,
-    flagged_among(seen),
-    (a, b) => a.slope_permille.units < b.slope_permille.units,
-  )
-
-  var rows = take @rows
-  rows.sort_by_int(pipe => pipe.slope_permille.units)
-  rows
-}
-
-// ## Ranking them by area
-
-// The area is none if the pipe's upstream manhole is on a loop.
-data Ranked { graded: Graded, area_m2: Int? }
-
-// A pipe that has no area goes first, since it may be the one that drains the most.
-fn Ranked.place(self) -> Int {
-  if @area_m2 is some(area) { -area } else { Int.min_value() }
-}
-
-fn largest_first(rows: [Graded], recorded: Survey) -> List<Ranked>? {
-  claim (result is not none)
-    == (recorded.is_sound() and every row in rows { recorded.has_manhole(row.pipe.value.upstream) })
-  claim if result is some(ranked) { is_ranking(ranked, rows, recorded) }
-
-  // No repair is dropped, and none waits behind a pipe that's known to matter less. A loop hides
-  // how much a pipe matters, so one that leaves a loop's manhole only waits behind others that do.
-  claim if result is some(ranked) {
-    ranked.size == rows.size and every below in 0..ranked.size {
-      every above in 0..below {
-        upper = ranked[above].graded.pipe.value.upstream
-        lower = ranked[below].graded.pipe.value.upstream
-        recorded.is_on_loop(upper)
-          or (not recorded.is_on_loop(lower)
-            and recorded.area_through(upper) >= recorded.area_through(lower))
-      }
-    }
-  }
-
-  totals = try recorded.totals()
-  var ranked = List<Ranked>()
-  for done, graded in rows {
-    invariant every row in rows[..done] { recorded.has_manhole(row.pipe.value.upstream) }
-    invariant identical(ranked.map(row => row.graded), rows[..done])
-    invariant every row in ranked {
-      recorded.is_total(row.graded.pipe.value.upstream, row.area_m2)
-    }
-
-    ranked.push(Ranked { graded, area_m2: try totals.get(graded.pipe.value.upstream) })
-  }
-
-  spec unsorted = ranked
-  ranked.sort_by_int(row => row.place())
-  proof permutation_map(ranked, unsorted, row => row.graded)
-  prove every below in 0..ranked.size {
-    every above in 0..below { may_be_above(ranked[above], ranked[below], rows) }
-  } by {
-    tied_items_kept_order(ranked, unsorted, above, below, (a, b) => a.place() < b.place())
-  }
-
-  ranked
-}
-
-spec fn is_ranking(ranked: [Ranked], rows: [Graded], recorded: Survey) -> Bool {
-  is_permutation(ranked.map(row => row.graded), rows)
-    and (every row in ranked {
-      recorded.is_total(row.graded.pipe.value.upstream, row.area_m2)
-    })
-    and every below in 0..ranked.size {
-      every above in 0..below { may_be_above(ranked[above], ranked[below], rows) }
-    }
-}
-
-// Pipes with no area are on top, then the larger area is above, and ties keep the order of `rows`.
-spec fn may_be_above(above: Ranked, below: Ranked, rows: [Graded]) -> Bool {
-  if above.area_m2 == below.area_m2 { return appears_before(rows, above.graded, below.graded) }
-  larger = above.area_m2 else return true
-  smaller = below.area_m2 else return false
-  larger > smaller
 }
 
 // ## How they're written

@@ -35,7 +35,7 @@ fn download(_: Analyst, _: Only<Wanted>, request: Request, wanted: Wanted) -> Re
 }
 
 fn usual_sheet(request: Request, filter: Str) -> csv.Writer {
-  claim before sheet_of(written) {
+  claim before sheet_of<Graded>(rows: written) {
     last Flagged.worst_first(_) returned listed and identical(listed, written)
   }
 
@@ -44,11 +44,11 @@ fn usual_sheet(request: Request, filter: Str) -> csv.Writer {
   db.each_batch(search.all_found(filter), batch => flagged.add(batch))
 
   rows = flagged.worst_first()
-  request.compute(() => sheet_of(rows))
+  request.compute(() => sheet_of(rows, usual_columns, (column, row) => column.cell(row)))
 }
 
 fn ranked_sheet(request: Request, filter: Str) -> csv.Writer {
-  claim before ranked_sheet_of(written) {
+  claim before sheet_of<Ranked>(rows: written) {
     any Flagged.worst_first(_) returned listed {
       any stored_survey.load(_) returned recorded { is_ranking(written, listed, recorded) }
     }
@@ -63,7 +63,10 @@ fn ranked_sheet(request: Request, filter: Str) -> csv.Writer {
   })
 
   rows = flagged.worst_first()
-  request.compute(() => ranked_sheet_of(largest_first(rows, recorded) else stored_survey.unsound()))
+  request.compute(() => {
+    ranked = largest_first(rows, recorded) else stored_survey.unsound()
+    sheet_of(ranked, Column.all, (column, row) => column.cell(row.graded, row.area_m2))
+  })
 }
 
 // ## How they're written
@@ -83,9 +86,12 @@ table Column           | format: csv.ColumnFormat {
   downstream_invert_mm | :general
   minimum_permille     | :general
   shortfall_mm         | :general
+  accumulated_area_m2  | :general
 }
 
-fn Column.cell(self, graded: Graded) -> Text {
+const usual_columns: List<Column> = Column.all.filter(column => column != :accumulated_area_m2)
+
+fn Column.cell(self, graded: Graded, area_m2: Int? = none) -> Text {
   pipe = graded.pipe.value
   match self {
     :code => pipe.code
@@ -93,7 +99,7 @@ fn Column.cell(self, graded: Graded) -> Text {
     :slope_permille => graded.slope_permille.text()
     :street => pipe.street else ""
     :material => pipe.material else ""
-    :diameter_mm => if pipe.diameter_mm is some(diameter) { "{diameter}" } else { "" }
+    :diameter_mm => number_or_blank(pipe.diameter_mm)
     :length_mm => "{pipe.length_mm}"
     :upstream => pipe.upstream
     :upstream_invert_mm => "{graded.upstream_invert_mm}"
@@ -101,7 +107,12 @@ fn Column.cell(self, graded: Graded) -> Text {
     :downstream_invert_mm => "{graded.downstream_invert_mm}"
     :minimum_permille => graded.minimum_permille.text()
     :shortfall_mm => "{graded.shortfall_mm}"
+    :accumulated_area_m2 => number_or_blank(area_m2)
   }
+}
+
+fn number_or_blank(number: Int?) -> Text {
+  if number is some(known) { "{known}" } else { "" }
 }
 
 // `:words` leaves a date that has letters, such as SEP-1. `:codes` marks it, but it marks MH-101
@@ -132,38 +143,14 @@ fn has_only_date_words(text: Str) -> Bool {
   has_words and text.is_ascii()
 }
 
-fn sheet_of(rows: [Graded]) -> csv.Writer {
-  var sheet = blank_sheet()
-  for row in rows { write_pipe(edit sheet, row) }
-  sheet
-}
-
-fn ranked_sheet_of(rows: [Ranked]) -> csv.Writer {
-  var sheet = blank_sheet(last_heading: "accumulated_area_m2")
-  for row in rows {
-    area: Text = if row.area_m2 is some(total) { "{total}" } else { "" }
-    write_pipe(edit sheet, row.graded, last_cell: area)
-  }
-
-  sheet
-}
-
-fn blank_sheet(last_heading: Str? = none) -> csv.Writer {
-  var headings = Column.all.map(column => Text(column.name))
-  if last_heading is some(heading) { headings.push(heading) }
-
+fn sheet_of<T>(rows: [T], columns: [Column], cell_of: fn(Column, T) -> Text) -> csv.Writer {
   var sheet = csv.Writer.for_people(',')
-  sheet.write_row(headings)
-  sheet
-}
-
-fn write_pipe(edit sheet: csv.Writer, graded: Graded, last_cell: Str? = none) {
-  var cells = Column.all.map(column => column.cell(graded))
-  var formats = Column.all.map(column => column.format_of(cells[Int(column)]))
-  if last_cell is some(cell) {
-    cells.push(cell)
-    formats.push(:general)
+  sheet.write_row(columns.map(column => Text(column.name)))
+  for row in rows {
+    cells = columns.map(column => cell_of(column, row))
+    formats = List.filled_by(columns.size, at => columns[at].format_of(cells[at]))
+    sheet.write_row_with_nulls(cells, nulls: [], kinds: formats)
   }
 
-  sheet.write_row_with_nulls(cells, nulls: [], kinds: formats)
+  sheet
 }

@@ -201,7 +201,7 @@ test "a spreadsheet won't take a code for a date" {
 fn typed_cells(code: Code, name: Name) -> List<Text> {
   pipe = Pipe { ..between(code, code, code), street: name, material: name }
   measured = Measured { pipe, upstream_invert_mm: 0, downstream_invert_mm: 1, minimum_permille: 5 }
-  var sheet = sheet_of([measured.graded()])
+  var sheet = sheet_of([measured.graded()], usual_columns, (column, graded) => column.cell(graded))
   row = csv.rows(sheet.take_text(), ',')[1]
   typed: [Column] = [:code, :upstream, :downstream, :street, :material]
   typed.map(column => row[Int(column)])

@@ -1,4 +1,4 @@
-// The spreadsheet of flagged pipes, for the repair program.
+// The route that downloads the flagged pipes as a spreadsheet, for the repair program.
 import csv
 import server/db
 import server/http { Request, Response }
@@ -10,6 +10,7 @@ import ./parameters { Only }
 import ./pipes { Graded, Measured }
 import ./ranking { Ranked, is_ranking, largest_first }
 import ./search
+import ./sheet_cells { Column, sheet_of, usual_columns }
 import ./stored_survey
 
 pub fn add_routes(edit router: http.Router<Text>) {
@@ -67,90 +68,4 @@ fn ranked_sheet(request: Request, filter: Str) -> csv.Writer {
     ranked = largest_first(rows, recorded) else stored_survey.unsound()
     sheet_of(ranked, Column.all, (column, row) => column.cell(row.graded, row.area_m2))
   })
-}
-
-// ## How they're written
-
-// A spreadsheet would turn a code such as 007 or 3-4 into a number or a date, unless it's `:words`.
-table Column           | format: csv.ColumnFormat {
-  code                 | :words
-  flag                 | :general
-  slope_permille       | :general
-  street               | :words
-  material             | :words
-  diameter_mm          | :general
-  length_mm            | :general
-  upstream             | :words
-  upstream_invert_mm   | :general
-  downstream           | :words
-  downstream_invert_mm | :general
-  minimum_permille     | :general
-  shortfall_mm         | :general
-  accumulated_area_m2  | :general
-}
-
-const usual_columns: List<Column> = Column.all.filter(column => column != :accumulated_area_m2)
-
-fn Column.cell(self, graded: Graded, area_m2: Int? = none) -> Text {
-  pipe = graded.pipe.value
-  match self {
-    :code => pipe.code
-    :flag => graded.flag.name
-    :slope_permille => graded.slope_permille.text()
-    :street => pipe.street else ""
-    :material => pipe.material else ""
-    :diameter_mm => number_or_blank(pipe.diameter_mm)
-    :length_mm => "{pipe.length_mm}"
-    :upstream => pipe.upstream
-    :upstream_invert_mm => "{graded.upstream_invert_mm}"
-    :downstream => pipe.downstream
-    :downstream_invert_mm => "{graded.downstream_invert_mm}"
-    :minimum_permille => graded.minimum_permille.text()
-    :shortfall_mm => "{graded.shortfall_mm}"
-    :accumulated_area_m2 => number_or_blank(area_m2)
-  }
-}
-
-fn number_or_blank(number: Int?) -> Text {
-  if number is some(known) { "{known}" } else { "" }
-}
-
-// `:words` leaves a date that has letters, such as SEP-1. `:codes` marks it, but it marks MH-101
-// too, so it's kept for the cells that need it.
-fn Column.format_of(self, cell: Str) -> csv.ColumnFormat {
-  if @format == :words and has_only_date_words(cell) { :codes } else { @format }
-}
-
-const between_words = ascii_set_where(c => c is not 'a'..='z' | 'A'..='Z')
-
-const months: List<Text> = [
-  "january", "february", "march", "april", "may", "june", "july", "august", "september", "october",
-  "november", "december",
-]
-
-// Whether it has words, and each could be part of a date or a time in English.
-fn has_only_date_words(text: Str) -> Bool {
-  var has_words = false
-  for typed in text.split_in(between_words) {
-    if typed.is_empty() { continue }
-    word = typed.lower_ascii()
-    is_month = word.size >= 3 and months.any(month => month.starts_with(word))
-    is_time = (word == "am" or word == "pm") and text[0].is_digit()
-    if not is_month and not is_time { return false }
-    has_words = true
-  }
-
-  has_words and text.is_ascii()
-}
-
-fn sheet_of<T>(rows: [T], columns: [Column], cell_of: fn(Column, T) -> Text) -> csv.Writer {
-  var sheet = csv.Writer.for_people(',')
-  sheet.write_row(columns.map(column => Text(column.name)))
-  for row in rows {
-    cells = columns.map(column => cell_of(column, row))
-    formats = List.filled_by(columns.size, at => columns[at].format_of(cells[at]))
-    sheet.write_row_with_nulls(cells, nulls: [], kinds: formats)
-  }
-
-  sheet
 }

@@ -1,12 +1,11 @@
 import server/access_test { Customer }
 import server/scenarios
+import ./helpers { joined, signed_in }
 import ./main { with_server }
 import ./manholes { record_manhole }
 import ./minimum_grade { put_minimums }
-import ./people { joined }
 import ./pipes { between, record_pipe }
 import ./saved_searches { post_search }
-import ./sign_in { signed_in }
 
 fn set_up_team(name: Str) -> Customer {
   (surveyor, engineer) = (joined("{name}.crew", :surveyor), joined(name, :engineer))

@@ -1,11 +1,11 @@
 import tasks
 import server/scenarios { Reply, TestClient, set_peer, wait }
+import ./helpers { signed_in }
 import ./main { with_server }
 import ./manholes { record_manhole }
 import ./pipes { between, record_pipe }
 import ./repair_sheet { areas_in, ranked_for }
 import ./search { pages_of }
-import ./sign_in { signed_in }
 
 with scenarios
 

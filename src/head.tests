@@ -4,9 +4,9 @@ import random
 import tasks
 import server/scenarios { TestClient, checkpoint, start, wait }
 import server/test_db
+import ./helpers { choose_password, invite_as, joined, mailed_code, path_of, signed_in, try_login }
 import ./main { change_rows, database_key, with_server }
-import ./people { field_of_each, invite_as, joined, path_of }
-import ./sign_in { choose_password, mailed_code, signed_in, try_login }
+import ./people { field_of_each }
 
 with scenarios
 

@@ -3,17 +3,17 @@ import json
 import keys { FakeKeys }
 import random
 import sql
-import server/db { Schema }
+import server/db
 import server/scenarios { Reply, TestClient }
 import server/test_db
+import ./grade
+import ./helpers { signed_in }
 import ./manholes { post_manhole, record_manhole }
 import ./minimum_grade { minimums_in, put_minimums }
 import ./pipes { Pipe, between, record_pipe }
 import ./repair_sheet { ranked_for, sheet_for }
 import ./saved_searches { post_search }
 import ./search { codes_in, find }
-import ./sign_in { signed_in }
-import ./grade
 
 pub fn with_server(scene: fn()) { with_server_on(database.Migrations.steps, scene) }
 

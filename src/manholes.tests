@@ -1,8 +1,7 @@
 import tasks
 import server/scenarios { Reply, TestClient, anonymous, kill, start }
+import ./helpers { joined, signed_in }
 import ./main { with_server }
-import ./people { joined }
-import ./sign_in { signed_in }
 
 with scenarios
 

@@ -1,10 +1,9 @@
 import tasks
 import server/scenarios { Reply, TestClient }
+import ./helpers { joined, signed_in }
 import ./main { with_server }
 import ./manholes { record_manhole }
-import ./people { joined }
-import ./pipes { Pipe, between, record_pipe }
-import ./sign_in { signed_in }
+import ./pipes { between, record_pipe }
 
 with scenarios
 

@@ -1,9 +1,8 @@
 import server/scenarios { Reply, anonymous }
+import ./helpers { joined, signed_in }
 import ./main { with_server }
-import ./people { joined }
 import ./saved_searches { post_search }
 import ./search { record_town }
-import ./sign_in { signed_in }
 
 with scenarios
 

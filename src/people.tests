@@ -1,32 +1,17 @@
 import tasks
 import server/scenarios {
-  Checkpoint, Reply, TestClient, anonymous, checkpoint, consistently, day, kill, move_clock,
-  set_peer, start, wait,
+  Checkpoint, TestClient, anonymous, checkpoint, consistently, day, kill, move_clock, set_peer,
+  start, wait,
+}
+import ./helpers {
+  ask_for_code, choose_password, invite_as, invitee_of, joined, mailed_code, path_of, signed_in,
+  try_login,
 }
 import ./main { change_rows, with_server }
 import ./manholes { record_manhole }
 import ./pipes { between, record_pipe }
-import ./sign_in { ask_for_code, choose_password, mailed_code, signed_in, try_login }
 
 with scenarios
-
-pub fn invite_as(client: TestClient, name: Str, role: Role) -> Reply {
-  client.post("/people", json.encode(Invitation { email: "{name}@example.com", role }))
-}
-
-// Invites someone, and returns the code that they're mailed.
-fn invitation_from(supervisor: TestClient, name: Str, role: Role) -> Text {
-  since = checkpoint()
-  expect invite_as(supervisor, name, role).status() == 201
-  mailed_code(name, since)
-}
-
-// Invites someone, who chooses a password and signs in.
-pub fn joined(name: Str, role: Role) -> TestClient {
-  code = invitation_from(signed_in("sue"), name, role)
-  expect choose_password(code, "{name}'s password").status() == 204
-  signed_in(name)
-}
 
 test "someone who's invited gets in by the mailed code, with the role that they were given" {
   with_server(() => {
@@ -70,7 +55,7 @@ test "an invitation lasts a week, and then only a supervisor can renew it" {
   with_server(() => {
     sue = signed_in("sue")
     (for_ann, for_bo) =
-      (invitation_from(sue, "ann", :surveyor), invitation_from(sue, "bo", :surveyor))
+      (invitee_of(sue, "ann", :surveyor).code, invitee_of(sue, "bo", :surveyor).code)
     move_clock(day * 7 - 1m)
     expect choose_password(for_ann, "ann's password").status() == 204
     move_clock(2m)
@@ -79,13 +64,13 @@ test "an invitation lasts a week, and then only a supervisor can renew it" {
     since = checkpoint()
     expect ask_for_code("bo").status() == 202
     expect consistently(20s, () => since.outgoing_calls("MAIL").is_empty())
-    expect choose_password(invitation_from(sue, "bo", :surveyor), "bo's password").status() == 204
+    expect choose_password(invitee_of(sue, "bo", :surveyor).code, "bo's password").status() == 204
   })
 }
 
 test "someone who has lost their invitation asks for another, which lasts a week again" {
   with_server(() => {
-    lost = invitation_from(signed_in("sue"), "ed", :engineer)
+    lost = invitee_of(signed_in("sue"), "ed", :engineer).code
     move_clock(day * 6)
     since = checkpoint()
     expect ask_for_code("ed").status() == 202
@@ -100,7 +85,7 @@ test "someone who has lost their invitation asks for another, which lasts a week
 test "inviting someone again ends their old code at once, and sets their role anew" {
   with_server(() => {
     sue = signed_in("sue")
-    first = invitation_from(sue, "ed", :supervisor)
+    first = invitee_of(sue, "ed", :supervisor).code
 
     // The old code mustn't last until the new one can be mailed.
     set_peer("smtp", :down)
@@ -119,21 +104,19 @@ test "inviting someone again ends their old code at once, and sets their role an
 test "an invitation outlasts its supervisor, and disabling its person withdraws it" {
   with_server(() => {
     (sue, sam) = (signed_in("sue"), joined("sam", :supervisor))
-    for_ann = invitation_from(sam, "ann", :surveyor)
-    since = checkpoint()
-    bo = "/people/{invite_as(sam, "bo", :surveyor).text_at("id")}"
-    for_bo = mailed_code("bo", since)
+    ann = invitee_of(sam, "ann", :surveyor)
+    bo = invitee_of(sam, "bo", :surveyor)
 
-    for path in [path_of("sam"), bo] {
+    for path in [path_of("sam"), bo.path] {
       expect sue.patch(path, `{"is_disabled":true}`).status() == 204
     }
 
-    expect choose_password(for_ann, "ann's password").status() == 204
-    expect choose_password(for_bo, "bo's password").status() == 403
+    expect choose_password(ann.code, "ann's password").status() == 204
+    expect choose_password(bo.code, "bo's password").status() == 403
   })
 }
 
-test "only the first supervisor can change another, or invite them again" {
+test "only the head can change another supervisor, or invite them again" {
   with_server(() => {
     (sue, sam) = (signed_in("sue"), joined("sam", :supervisor))
     path = "/people/{invite_as(sue, "sid", :supervisor).text_at("id")}"
@@ -142,10 +125,6 @@ test "only the first supervisor can change another, or invite them again" {
     expect sam.patch(path, `{"is_disabled":true}`).status() == 403
     expect invite_as(sue, "sid", :surveyor).text_at("role") == "surveyor"
   })
-}
-
-pub fn path_of(name: Str) -> Text {
-  "/people/{try_login(name, "{name}'s password").text_at("id")}"
 }
 
 test "someone who's disabled is signed out and kept out, until they're enabled" {
@@ -166,9 +145,9 @@ test "someone who's disabled is signed out and kept out, until they're enabled" 
 test "a change of access that's empty, has a null or names nobody is refused" {
   with_server(() => {
     sue = signed_in("sue")
-    (ann, _) = invitee("ann", :surveyor)
+    ann = invitee_of(sue, "ann", :surveyor)
     for change in [`{}`, `{"role":null,"is_disabled":true}`] {
-      expect sue.patch(ann, change).status() == 400
+      expect sue.patch(ann.path, change).status() == 400
     }
 
     expect sue.get("/people").text_at("items.1.status") == "invited"
@@ -176,7 +155,7 @@ test "a change of access that's empty, has a null or names nobody is refused" {
   })
 }
 
-test "the first supervisor can demote the others, and nobody can shut her out" {
+test "the head can demote the other supervisors, and nobody can shut her out" {
   with_server(() => {
     (sue, sam) = (signed_in("sue"), joined("sam", :supervisor))
     expect sam.patch(path_of("sue"), `{"is_disabled":true}`).status() == 403
@@ -294,10 +273,10 @@ test "a person shows who last invited them, even once that supervisor is disable
 test "an invitation from before that was recorded shows nobody, until it's sent again" {
   with_server(() => {
     sue = signed_in("sue")
-    _ = invitation_from(sue, "cal", :surveyor)
+    _ = invitee_of(sue, "cal", :surveyor)
     change_rows("delete from invitation")
     expect field_of_each(sue, "invited_by") == "null null"
-    _ = invitation_from(sue, "cal", :surveyor)
+    _ = invitee_of(sue, "cal", :surveyor)
     expect field_of_each(sue, "invited_by") == `null "sue@example.com"`
   })
 }
@@ -355,32 +334,25 @@ fn set_disabled(supervisor: TestClient, path: Str, is_disabled: Bool) {
     == 204
 }
 
-// Returns the path of someone who's just been invited by the head, and their code.
-fn invitee(name: Str, role: Role) -> (Text, Text) {
-  since = checkpoint()
-  id = invite_as(signed_in("sue"), name, role).text_at("id")
-  ("/people/{id}", mailed_code(name, since))
-}
-
 test "someone who's enabled before they've chosen a password is invited again, once" {
   with_server(() => {
     (sue, sam) = (signed_in("sue"), joined("sam", :supervisor))
-    (eve, first) = invitee("eve", :surveyor)
-    set_disabled(sue, eve, true)
+    eve = invitee_of(sue, "eve", :surveyor)
+    set_disabled(sue, eve.path, true)
 
     since = checkpoint()
-    set_disabled(sam, eve, false)
+    set_disabled(sam, eve.path, false)
     expect mails_sent(since) == 1
     second = mailed_code("eve", since)
     expect sue.get("/people").text_at("items.2.invited_by") == "sam@example.com"
-    expect choose_password(first, "eve's password").status() == 403
+    expect choose_password(eve.code, "eve's password").status() == 403
 
-    set_disabled(sue, eve, false)
+    set_disabled(sue, eve.path, false)
     expect mails_sent(since) == 1
     move_clock(day * 7 - 2m)
     expect choose_password(second, "eve's password").status() == 204
 
-    for is_disabled in [true, false] { set_disabled(sue, eve, is_disabled) }
+    for is_disabled in [true, false] { set_disabled(sue, eve.path, is_disabled) }
     expect mails_sent(since) == 1
     login = try_login("eve", "eve's password")
     expect login.text_at("role") == "surveyor" and login.text_at("invited_by") == "sam@example.com"
@@ -390,11 +362,11 @@ test "someone who's enabled before they've chosen a password is invited again, o
 test "a supervisor who may not enable someone sends them nothing" {
   with_server(() => {
     (sue, sam) = (signed_in("sue"), joined("sam", :supervisor))
-    (bob, _) = invitee("bob", :supervisor)
-    set_disabled(sue, bob, true)
+    bob = invitee_of(sue, "bob", :supervisor)
+    set_disabled(sue, bob.path, true)
 
     since = checkpoint()
-    expect sam.patch(bob, `{"is_disabled":false}`).status() == 403
+    expect sam.patch(bob.path, `{"is_disabled":false}`).status() == 403
     expect mails_sent(since) == 0 and roster(sue)[2] == "bob@example.com supervisor disabled"
   })
 }
@@ -414,17 +386,17 @@ test "whatever a change of access is, it only mails someone who'd be locked out,
   )
   with_server(() => {
     (sue, sam) = (signed_in("sue"), joined("sam", :supervisor))
-    (eve, old_code) = invitee("eve", :surveyor)
+    eve = invitee_of(sue, "eve", :surveyor)
     match history {
       :nothing => {}
       :code_expired => move_clock(day * 8)
-      :chose_password => expect choose_password(old_code, "eve's password").status() == 204
+      :chose_password => expect choose_password(eve.code, "eve's password").status() == 204
       :inviter_not_recorded => change_rows("delete from invitation")
     }
 
-    set_disabled(sue, eve, was_disabled)
+    set_disabled(sue, eve.path, was_disabled)
     (before, since) = (sue.get("/people"), checkpoint())
-    status = sam.patch(eve, json.encode(AccessChange { role, is_disabled })).status()
+    status = sam.patch(eve.path, json.encode(AccessChange { role, is_disabled })).status()
     expect status == if role == :supervisor { 403 } else { 204 }
 
     is_back = status == 204 and was_disabled and is_disabled == false
@@ -437,7 +409,7 @@ test "whatever a change of access is, it only mails someone who'd be locked out,
 
     old_code_is_good =
       history is :nothing | :inviter_not_recorded and not was_disabled and is_disabled != true
-    expect choose_password(old_code, "eve's password").status()
+    expect choose_password(eve.code, "eve's password").status()
       == if old_code_is_good { 204 } else { 403 }
     if needs_code {
       expect choose_password(mailed_code("eve", since), "eve's password").status() == 204
@@ -453,12 +425,12 @@ test "if two supervisors enable someone at once, they get one mail, and its code
   set_time_limit(2m)
   with_server(() => {
     supervisors = [signed_in("sue"), joined("sam", :supervisor)]
-    (eve, _) = invitee("eve", :engineer)
-    set_disabled(supervisors[0], eve, true)
+    eve = invitee_of(supervisors[0], "eve", :engineer)
+    set_disabled(supervisors[0], eve.path, true)
 
     since = checkpoint()
     simulate(only: [], () => {
-      _ = tasks.map_index(2, i => set_disabled(supervisors[i], eve, false))
+      _ = tasks.map_index(2, i => set_disabled(supervisors[i], eve.path, false))
     })
 
     expect mails_sent(since) == 1

@@ -1,9 +1,8 @@
 import tasks
 import server/scenarios { Reply, TestClient }
+import ./helpers { joined, signed_in }
 import ./main { with_server }
 import ./manholes { post_manhole, record_manhole }
-import ./people { joined }
-import ./sign_in { signed_in }
 
 with scenarios
 

@@ -3,11 +3,10 @@ import random
 import tasks
 import server/scenarios { Checkpoint, TestClient, checkpoint, wait }
 import ./fields { Name }
+import ./helpers { id_of, joined, signed_in }
 import ./main { with_server }
 import ./manholes { post_manhole, record_manhole }
-import ./people { joined }
 import ./pipes { Pipe, between, record_pipe }
-import ./sign_in { signed_in, try_login }
 
 with scenarios
 
@@ -16,8 +15,6 @@ fn removals_logged(since: Checkpoint) -> List<Text> {
   wait(100ms)
   since.log_lines().filter(line => line.contains(`"msg":"removed"`))
 }
-
-fn id_of(name: Str) -> Text { try_login(name, "{name}'s password").text_at("id") }
 
 // Removes a manhole or a pipe, and records it again from the log alone.
 fn remove_and_restore(ann: TestClient, id: Str, kind: Str, code: Str) {

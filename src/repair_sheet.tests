@@ -1,12 +1,11 @@
 import tasks
 import server/scenarios { Reply, TestClient, set_peer, wait }
+import ./helpers { joined, signed_in }
 import ./main { with_server }
 import ./manholes { post_manhole, record_manhole }
 import ./minimum_grade { put_minimums }
-import ./people { joined }
 import ./pipes { Pipe, between, record_pipe }
 import ./search { find, record_town }
-import ./sign_in { signed_in }
 
 with scenarios
 

@@ -1,11 +1,10 @@
 import server/scenarios { Reply, TestClient }
 import server/two_worlds
+import ./helpers { joined, signed_in }
 import ./main { change_rows, with_server }
 import ./manholes { record_manhole }
-import ./people { joined }
 import ./pipes { between, record_pipe }
 import ./search { codes_in, expect_flags_named, pages_of, record_oaks, record_town }
-import ./sign_in { signed_in }
 
 with scenarios
 

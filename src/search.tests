@@ -5,13 +5,12 @@ import server/scenarios { Reply, TestClient }
 import server/test_db
 import ./database
 import ./grade { Minimum }
+import ./helpers { joined, signed_in }
 import ./main { change_rows, with_server, with_server_on }
 import ./manholes { record_manhole }
-import ./people { joined }
 import ./pipes { Pipe, between, record_pipe }
 import ./repair_sheet { sheet_for }
 import ./saved_searches { post_search }
-import ./sign_in { signed_in }
 
 // Four pipes, whose slopes are 10, 2, -1 and 5 per thousand.
 pub fn record_town(client: TestClient) {

@@ -1,36 +1,11 @@
 import tasks
-import server/scenarios {
-  Checkpoint, Reply, TestClient, anonymous, as_user, becomes_true, checkpoint, consistently, day,
-  last_as_reply, move_clock, wait,
+import server/scenarios { as_user, checkpoint, consistently, day, move_clock, wait }
+import ./helpers {
+  ask_for_code, choose_password, invite_as, joined, mailed_code, signed_in, try_login,
 }
 import ./main { with_server }
-import ./people { invite_as, joined }
 
 with scenarios
-
-pub fn try_login(name: Str, password: Str) -> Reply {
-  body = json.object().put("email", "{name}@example.com").put("password", password).finish()
-  anonymous().post("/login", body)
-}
-
-pub fn signed_in(name: Str) -> TestClient {
-  as_user(name).with_login(try_login(name, "{name}'s password"))
-}
-
-pub fn mailed_code(name: Str, since: Checkpoint) -> Text {
-  to_them: Text = "MAIL {name}@example.com"
-  expect becomes_true(20s, () => not since.outgoing_calls(to_them).is_empty())
-  mail = last_as_reply(since.outgoing_calls(to_them)).body
-  (mail.cut_text("Code: ").1 else panic("the mail has no code")).lines()[0]
-}
-
-pub fn choose_password(code: Str, password: Str) -> Reply {
-  anonymous().post("/password", json.object().put("code", code).put("password", password).finish())
-}
-
-pub fn ask_for_code(name: Str) -> Reply {
-  anonymous().post("/password/code", json.object().put("email", "{name}@example.com").finish())
-}
 
 test "the supervisor from the settings signs in, with the right password alone" {
   with_server(() => {

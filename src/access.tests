@@ -1,11 +1,9 @@
 import server/access_test { Customer }
 import server/scenarios
-import ./helpers { joined, signed_in }
+import ./helpers {
+  between, joined, post_search, put_minimums, record_manhole, record_pipe, signed_in,
+}
 import ./main { with_server }
-import ./manholes { record_manhole }
-import ./minimum_grade { put_minimums }
-import ./pipes { between, record_pipe }
-import ./saved_searches { post_search }
 
 fn set_up_team(name: Str) -> Customer {
   (surveyor, engineer) = (joined("{name}.crew", :surveyor), joined(name, :engineer))

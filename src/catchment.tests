@@ -1,11 +1,7 @@
 import tasks
 import server/scenarios { Reply, TestClient, set_peer, wait }
-import ./helpers { signed_in }
+import ./helpers { areas_in, between, pages_of, ranked_for, record_manhole, record_pipe, signed_in }
 import ./main { with_server }
-import ./manholes { record_manhole }
-import ./pipes { between, record_pipe }
-import ./repair_sheet { areas_in, ranked_for }
-import ./search { pages_of }
 
 with scenarios
 

@@ -7,13 +7,11 @@ import server/db
 import server/scenarios { Reply, TestClient }
 import server/test_db
 import ./grade
-import ./helpers { signed_in }
-import ./manholes { post_manhole, record_manhole }
-import ./minimum_grade { minimums_in, put_minimums }
-import ./pipes { Pipe, between, record_pipe }
-import ./repair_sheet { ranked_for, sheet_for }
-import ./saved_searches { post_search }
-import ./search { codes_in, find }
+import ./helpers {
+  between, codes_in, find, minimums_in, post_manhole, post_search, put_minimums, ranked_for,
+  record_manhole, record_pipe, sheet_for, signed_in,
+}
+import ./pipes { Pipe }
 
 pub fn with_server(scene: fn()) { with_server_on(database.Migrations.steps, scene) }
 

@@ -1,18 +1,9 @@
 import tasks
-import server/scenarios { Reply, TestClient, anonymous, kill, start }
-import ./helpers { joined, signed_in }
+import server/scenarios { anonymous, kill, start }
+import ./helpers { joined, post_manhole, record_manhole, signed_in }
 import ./main { with_server }
 
 with scenarios
-
-pub fn post_manhole(client: TestClient, code: Str, rim: Int, invert: Int, area: Int) -> Reply {
-  body = json.object().put("code", code).put("rim_mm", rim).put("invert_mm", invert)
-  client.post("/manholes", body.put("area_m2", area).finish())
-}
-
-pub fn record_manhole(client: TestClient, code: Str, invert: Int, area: Int = 0) {
-  expect post_manhole(client, code, 10_000_000, invert, area).status() == 201
-}
 
 test "a surveyor records a manhole, corrects it and removes it" {
   with_server(() => {

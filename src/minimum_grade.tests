@@ -1,9 +1,9 @@
 import tasks
-import server/scenarios { Reply, TestClient }
-import ./helpers { joined, signed_in }
+import server/scenarios
+import ./helpers {
+  between, joined, minimums_in, put_minimums, record_manhole, record_pipe, signed_in,
+}
 import ./main { with_server }
-import ./manholes { record_manhole }
-import ./pipes { between, record_pipe }
 
 with scenarios
 
@@ -19,22 +19,6 @@ test "the minimum grade is 5 per thousand until a supervisor changes it" {
     expect sue.put("/minimum-grade", `{"permille":2.5}`).status() == 200
     expect ed.get("/minimum-grade").body == `{"permille":2.5000,"by_diameter":[]}`
   })
-}
-
-pub fn put_minimums(client: TestClient, permille: Minimum, rows: [(Diameter, Minimum)]) -> Reply {
-  by_diameter =
-    rows.map(((diameter, grade)) => Band { from_diameter_mm: diameter, permille: grade })
-  client.put("/minimum-grade", json.encode(Setting { permille, by_diameter }))
-}
-
-// The town's minimum and then each row, as in "5 150:6 200:4".
-pub fn minimums_in(reply: Reply) -> Text {
-  shown = json.decode<Setting>(reply.body)
-  rows = shown.by_diameter.map(band => {
-    " {band.from_diameter_mm}:{band.permille.text().without_trailing_zeros()}"
-  })
-
-  shown.permille.text().without_trailing_zeros() + rows.join("")
 }
 
 test "a list by diameter is shown in order, and is replaced, kept or cleared" {

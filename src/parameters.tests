@@ -1,8 +1,6 @@
 import server/scenarios { Reply, anonymous }
-import ./helpers { joined, signed_in }
+import ./helpers { joined, post_search, record_town, signed_in }
 import ./main { with_server }
-import ./saved_searches { post_search }
-import ./search { record_town }
 
 with scenarios
 

@@ -4,12 +4,10 @@ import server/scenarios {
   start, wait,
 }
 import ./helpers {
-  ask_for_code, choose_password, invite_as, invitee_of, joined, mailed_code, path_of, signed_in,
-  try_login,
+  ask_for_code, between, choose_password, invite_as, invitee_of, joined, mailed_code, path_of,
+  record_manhole, record_pipe, signed_in, try_login,
 }
 import ./main { change_rows, with_server }
-import ./manholes { record_manhole }
-import ./pipes { between, record_pipe }
 
 with scenarios
 

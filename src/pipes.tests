@@ -1,29 +1,11 @@
 import tasks
 import server/scenarios { Reply, TestClient }
-import ./helpers { joined, signed_in }
+import ./helpers {
+  between, joined, post_manhole, post_pipe, record_manhole, record_pipe, signed_in,
+}
 import ./main { with_server }
-import ./manholes { post_manhole, record_manhole }
 
 with scenarios
-
-// A pipe of 50 metres, with nothing else known about it.
-pub fn between(code: Code, upstream: Code, downstream: Code) -> Pipe {
-  Pipe {
-    code,
-    upstream,
-    downstream,
-    length_mm: 50_000,
-    diameter_mm: none,
-    material: none,
-    street: none,
-  }
-}
-
-fn post_pipe(client: TestClient, pipe: Pipe) -> Reply { client.post("/pipes", json.encode(pipe)) }
-
-pub fn record_pipe(client: TestClient, pipe: Pipe) {
-  expect post_pipe(client, pipe).status() == 201
-}
 
 fn grade_in(reply: Reply) -> Text { "{reply.json_at("slope_permille")} {reply.text_at("flag")}" }
 

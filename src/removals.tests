@@ -3,10 +3,9 @@ import random
 import tasks
 import server/scenarios { Checkpoint, TestClient, checkpoint, wait }
 import ./fields { Name }
-import ./helpers { id_of, joined, signed_in }
+import ./helpers { between, id_of, joined, post_manhole, record_manhole, record_pipe, signed_in }
 import ./main { with_server }
-import ./manholes { post_manhole, record_manhole }
-import ./pipes { Pipe, between, record_pipe }
+import ./pipes { Pipe }
 
 with scenarios
 

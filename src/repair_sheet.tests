@@ -1,28 +1,13 @@
 import tasks
-import server/scenarios { Reply, TestClient, set_peer, wait }
-import ./helpers { joined, signed_in }
+import server/scenarios { TestClient, set_peer, wait }
+import ./helpers {
+  areas_in, between, find, joined, post_manhole, put_minimums, ranked_for, record_manhole,
+  record_pipe, record_town, rows_in, sheet_for, signed_in,
+}
 import ./main { with_server }
-import ./manholes { post_manhole, record_manhole }
-import ./minimum_grade { put_minimums }
-import ./pipes { Pipe, between, record_pipe }
-import ./search { find, record_town }
+import ./pipes { Pipe }
 
 with scenarios
-
-// Returns each row's cells, joined by bars.
-pub fn sheet_for(client: TestClient, filter: Str? = none) -> List<Text> {
-  query: Text = if filter is some(text) { "?filter={text.percent_encode()}" } else { "" }
-  rows_in(client.get("/flagged.csv{query}"))
-}
-
-pub fn ranked_for(client: TestClient, filter: Str = "") -> List<Text> {
-  rows_in(client.get("/flagged.csv?rank=area&filter={filter.percent_encode()}"))
-}
-
-fn rows_in(reply: Reply) -> List<Text> {
-  expect reply.status() == 200
-  csv.rows(reply.body.trim_prefix("\u{feff}"), ',').map(row => row.join("|"))
-}
 
 test "the spreadsheet has the flagged pipes and no others, worst first" {
   with_server(() => {
@@ -196,11 +181,6 @@ test "a spreadsheet won't take a code for a date" {
 }
 
 // ## Ranking by area
-
-// Each row's code and area, as in "P-3:700 P-5:100".
-pub fn areas_in(sheet: [Text]) -> Text {
-  sheet[1..].map(row => "{row.cut('|').0}:{row.cut_last('|').1 else "?"}").join(" ")
-}
 
 fn record_two_streets(sue: TestClient) {
   for (code, invert, area) in [

@@ -1,16 +1,12 @@
-import server/scenarios { Reply, TestClient }
+import server/scenarios
 import server/two_worlds
-import ./helpers { joined, signed_in }
+import ./helpers {
+  between, codes_in, expect_flags_named, joined, pages_of, post_search, record_manhole, record_oaks,
+  record_pipe, record_town, signed_in,
+}
 import ./main { change_rows, with_server }
-import ./manholes { record_manhole }
-import ./pipes { between, record_pipe }
-import ./search { codes_in, expect_flags_named, pages_of, record_oaks, record_town }
 
 with scenarios
-
-pub fn post_search(client: TestClient, name: Name, filter: Str, sort: Str = "") -> Reply {
-  client.post("/searches", json.encode(NewSearch { name, filter, sort }))
-}
 
 test "a saved search is run on the survey as it is now" {
   with_server(() => {

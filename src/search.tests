@@ -1,54 +1,16 @@
 import fake_net
 import json
 import random
-import server/scenarios { Reply, TestClient }
+import server/scenarios { TestClient }
 import server/test_db
 import ./database
 import ./grade { Minimum }
-import ./helpers { joined, signed_in }
+import ./helpers {
+  between, codes_in, expect_flags_named, find, joined, pages_of, post_search, record_manhole,
+  record_oaks, record_pipe, record_town, sheet_for, signed_in,
+}
 import ./main { change_rows, with_server, with_server_on }
-import ./manholes { record_manhole }
-import ./pipes { Pipe, between, record_pipe }
-import ./repair_sheet { sheet_for }
-import ./saved_searches { post_search }
-
-// Four pipes, whose slopes are 10, 2, -1 and 5 per thousand.
-pub fn record_town(client: TestClient) {
-  for (code, invert) in [("A", 1000), ("B", 500), ("C", 400), ("D", 450), ("E", 200)] {
-    record_manhole(client, code, invert)
-  }
-
-  record_pipe(client, Pipe {
-    ..between("P1", "A", "B"),
-    diameter_mm: 200,
-    material: "PVC",
-    street: "Oak Street",
-  })
-
-  record_pipe(client, Pipe {
-    ..between("P2", "B", "C"),
-    diameter_mm: 300,
-    material: "Clay",
-    street: "Oak Street",
-  })
-
-  record_pipe(client, Pipe {
-    ..between("P3", "C", "D"),
-    diameter_mm: 450,
-    material: "clay",
-    street: "Rue de l'Église",
-  })
-
-  record_pipe(client, between("P4", "D", "E"))
-}
-
-pub fn codes_in(page: Reply) -> Text {
-  List.filled_by(page.int_at("items.size"), i => page.text_at("items.{i}.code")).join(" ")
-}
-
-pub fn find(client: TestClient, filter: Str, rest: Str = "") -> Reply {
-  client.get("/pipes?filter={filter.percent_encode()}{rest}")
-}
+import ./pipes { Pipe }
 
 test "an engineer searches by grade, diameter, material or street" with scenarios {
   with_server(() => {
@@ -93,14 +55,6 @@ test "a search for a whole word doesn't find it inside another" with scenarios {
     expect codes_in(find(sue, `street starts_with "Oak "`)) == "P1"
     expect codes_in(find(sue, `not street contains " St"`)) == "P2 P3 P4"
   })
-}
-
-// P1 and P3 are on one street, which was typed in two ways.
-pub fn record_oaks(client: TestClient) {
-  for code in ["A", "B"] { record_manhole(client, code, 0) }
-  for (code, street) in [("P1", "Oak  Street"), ("P2", "Oakland Road"), ("P3", "OAK STREET")] {
-    record_pipe(client, Pipe { ..between(code, "A", "B"), street })
-  }
 }
 
 test "a pattern has to match all of a street or a code, in any case" with scenarios {
@@ -176,16 +130,6 @@ test "results are sorted, and come a page at a time" with scenarios {
     expect codes_in(first) == "P3 P2 P4"
     expect codes_in(sue.get("/pipes?sort=slope_permille&after={first.text_at("next")}")) == "P1"
   })
-}
-
-// Follows a list to its end. The target already has a query, such as `?limit=1`.
-pub fn pages_of(client: TestClient, target: Str) -> List<Reply> {
-  var pages: List<Reply> = [client.get(target)]
-  while pages.last() is some(page) and page.body.contains(`"next":`) {
-    pages.push(client.get("{target}&after={page.text_at("next")}"))
-  }
-
-  pages
 }
 
 // Follows a search to its end, a pipe at a time.
@@ -329,7 +273,7 @@ test "the rules in SQL agree with the proved ones, for 1,320 pipes at each of 12
 // ## Flags and codes
 
 // P-1 is reverse, P-2 is flat and P-3 is ok.
-pub fn record_one_of_each_flag(client: TestClient) {
+fn record_one_of_each_flag(client: TestClient) {
   for i, invert in [10_150, 10_175, 10_170, 9670] { record_manhole(client, "MH-{i + 1}", invert) }
   for n in 1..=3 {
     record_pipe(client, between("P-{n}", "MH-{n}", "MH-{n + 1}"))
@@ -442,11 +386,6 @@ test "every comparison of a flag or a code finds what a plain one does, whatever
         == (filter, passing.map(pipe => side_of(pipe, "code")).join(" "))
     }
   })
-}
-
-pub fn expect_flags_named(refusal: Reply) {
-  expect refusal.status() == 400
-  for flag in ["ok", "flat", "reverse"] { expect refusal.text_at("error").contains(flag) }
 }
 
 test "a search for a flag that doesn't exist is refused, and isn't saved" with scenarios {

@@ -1,5 +1,6 @@
 import ./fields { Code, Name }
-import ./pipes { Measured, Pipe, between }
+import ./helpers { between }
+import ./pipes { Measured, Pipe }
 
 // Writes a flagged pipe that has this code and this name wherever it can, and returns those cells.
 fn typed_cells(code: Code, name: Name) -> List<Text> {

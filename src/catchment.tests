@@ -1,6 +1,8 @@
 import tasks
 import server/scenarios { Reply, TestClient, set_peer, wait }
-import ./helpers { areas_in, between, pages_of, ranked_for, record_manhole, record_pipe, signed_in }
+import ./helpers {
+  areas_in, between, field_of_each, pages_of, ranked_for, record_manhole, record_pipe, signed_in,
+}
 import ./main { with_server }
 
 with scenarios
@@ -19,11 +21,7 @@ fn with_network(pipes: [Str], scene: fn(TestClient)) {
   })
 }
 
-fn totals_in(page: Reply) -> Text {
-  List
-    .filled_by(page.int_at("items.size"), i => page.json_at("items.{i}.accumulated_area_m2"))
-    .join(" ")
-}
+fn totals_in(page: Reply) -> Text { field_of_each(page, "accumulated_area_m2") }
 
 test "each area upstream is counted once, though the branches rejoin" {
   with_network(["AB", "AC", "BD", "CD"], sue => {

@@ -4,9 +4,10 @@ import random
 import tasks
 import server/scenarios { TestClient, checkpoint, start, wait }
 import server/test_db
-import ./helpers { choose_password, invite_as, joined, mailed_code, path_of, signed_in, try_login }
+import ./helpers {
+  choose_password, field_of_each, invite_as, joined, mailed_code, path_of, signed_in, try_login,
+}
 import ./main { change_rows, database_key, with_server }
-import ./people { field_of_each }
 
 with scenarios
 
@@ -23,7 +24,7 @@ test "a new address in the settings replaces the head, who can then be disabled 
     expect invite_as(sue, "ann", :surveyor).status() == 201
     expect invite_as(sue, "sid", :supervisor).status() == 403
     expect sue.patch(path_of("tom"), `{"is_disabled":true}`).status() == 403
-    expect field_of_each(tom, "is_head") == "false true false"
+    expect field_of_each(tom.get("/people"), "is_head") == "false true false"
     expect tom.patch(path_of("sue"), `{"is_disabled":true}`).status() == 204
     expect sue.get("/people").status() == 401
 
@@ -41,9 +42,9 @@ test "someone active whom the settings name becomes the head, and keeps their pa
       start_with("CAL@EXAMPLE.COM", "not his password")
       expect try_login("cal", "not his password").status() == 401
       expect try_login("cal", "cal's password").json_at("is_head") == "true"
-      expect field_of_each(cal, "is_head") == "false true"
-      expect field_of_each(cal, "role") == `"supervisor" "supervisor"`
-      expect field_of_each(cal, "invited_by") == `null "sue@example.com"`
+      expect field_of_each(cal.get("/people"), "is_head") == "false true"
+      expect field_of_each(cal.get("/people"), "role") == `"supervisor" "supervisor"`
+      expect field_of_each(cal.get("/people"), "invited_by") == `null "sue@example.com"`
     }
   })
 }
@@ -69,11 +70,11 @@ test "an older build's first supervisors keep their powers until the settings na
     (sue, bob, _) = (signed_in("sue"), joined("bob", :supervisor), joined("ann", :engineer))
     change_rows("update st_member set role = 3 where role >= 2")
     start_with("", "")
-    expect field_of_each(sue, "is_head") == "true true false"
+    expect field_of_each(sue.get("/people"), "is_head") == "true true false"
     expect bob.patch(path_of("ann"), `{"role":"supervisor"}`).status() == 204
 
     start_with("{name}@example.com", "")
-    expect field_of_each(sue, "is_head") == heads
+    expect field_of_each(sue.get("/people"), "is_head") == heads
     expect signed_in(name).patch(path_of("sue"), `{"is_disabled":true}`).status() == 204
   })
 }
@@ -85,9 +86,9 @@ test "whatever cuts a start short, there's one head, and the next start finishes
   with_server(() => {
     sue = signed_in("sue")
     simulate(() => start_with("tom@example.com", "tom's password"))
-    expect field_of_each(sue, "is_head").count("true") == 1
+    expect field_of_each(sue.get("/people"), "is_head").count("true") == 1
     start([])
-    expect field_of_each(sue, "is_head") == "false true"
+    expect field_of_each(sue.get("/people"), "is_head") == "false true"
   })
 }
 
@@ -112,7 +113,7 @@ test "two starts and a request at once leave one head, who isn't disabled" {
       ),
     )
 
-    heads = field_of_each(sue, "is_head")
+    heads = field_of_each(sue.get("/people"), "is_head")
     if disabling.status() == 204 {
       expect heads == "false true false"
     } else {
@@ -133,7 +134,7 @@ test "a head who's replaced can't finish appointing a supervisor" {
     )
 
     expect invitation.status() == 403
-    expect field_of_each(sue, "is_head") == "false true"
+    expect field_of_each(sue.get("/people"), "is_head") == "false true"
   })
 }
 

@@ -93,6 +93,12 @@ pub fn record_pipe(client: TestClient, pipe: Pipe) {
   expect post_pipe(client, pipe).status() == 201
 }
 
+// A pipe's flag, slope, minimum and shortfall, as in "flat 3.0000 5.0000 200".
+pub fn verdict_in(pipe: Reply) -> Text {
+  numbers = ["slope_permille", "minimum_permille", "shortfall_mm"].map(field => pipe.json_at(field))
+  "{pipe.text_at("flag")} {numbers.join(" ")}"
+}
+
 // Four pipes, whose slopes are 10, 2, -1 and 5 per thousand.
 pub fn record_town(client: TestClient) {
   for (code, invert) in [("A", 1000), ("B", 500), ("C", 400), ("D", 450), ("E", 200)] {
@@ -154,9 +160,12 @@ pub fn minimums_in(reply: Reply) -> Text {
 
 // ## Lists and searches
 
-pub fn codes_in(page: Reply) -> Text {
-  List.filled_by(page.int_at("items.size"), i => page.text_at("items.{i}.code")).join(" ")
+// One field of each item, as JSON, with spaces between them.
+pub fn field_of_each(page: Reply, field: Str) -> Text {
+  List.filled_by(page.int_at("items.size"), i => page.json_at("items.{i}.{field}")).join(" ")
 }
+
+pub fn codes_in(page: Reply) -> Text { field_of_each(page, "code").replace(`"`, "") }
 
 // Follows a list to its end. The target already has a query, such as `?limit=1`.
 pub fn pages_of(client: TestClient, target: Str) -> List<Reply> {

@@ -6,10 +6,9 @@ import sql
 import server/db
 import server/scenarios { Reply, TestClient }
 import server/test_db
-import ./grade
 import ./helpers {
   between, codes_in, find, minimums_in, post_manhole, post_search, put_minimums, ranked_for,
-  record_manhole, record_pipe, sheet_for, signed_in,
+  record_manhole, record_pipe, sheet_for, signed_in, verdict_in,
 }
 import ./pipes { Pipe }
 
@@ -41,15 +40,6 @@ pub fn change_rows(statement: sql.Statement) {
 
 // ## Judging pipes, from end to end
 
-// A pipe's flag, slope, minimum and shortfall, as in "flat 3 5 200".
-fn verdict_in(pipe: Reply) -> Text {
-  numbers = ["slope_permille", "minimum_permille", "shortfall_mm"].map(field => {
-    json.decode<grade.Slope>(pipe.json_at(field)).text().without_trailing_zeros()
-  })
-
-  "{pipe.text_at("flag")} {numbers.join(" ")}"
-}
-
 fn judge_by_diameter(sue: TestClient) {
   record_pipe(sue, Pipe {
     ..between("P-1", "A", "B"),
@@ -59,19 +49,19 @@ fn judge_by_diameter(sue: TestClient) {
   })
 
   first = sue.get("/pipes/P-1")
-  expect verdict_in(first) == "flat 3 5 200"
+  expect verdict_in(first) == "flat 3.0000 5.0000 200"
   expect first.contains(`"own_upstream_invert_mm":null,"own_downstream_invert_mm":null`)
   expect sue.get("/minimum-grade").json_at("by_diameter") == "[]"
 
   expect minimums_in(put_minimums(sue, 5, [(300, 2.2), (150, 6), (200, 4)]))
     == "5 150:6 200:4 300:2.2"
-  expect verdict_in(sue.get("/pipes/P-1")) == "ok 3 2.2 0"
+  expect verdict_in(sue.get("/pipes/P-1")) == "ok 3.0000 2.2000 0"
   for (diameter, verdict) in [
-    ("299", "flat 3 4 100"),
-    ("150", "flat 3 6 300"),
-    ("149", "flat 3 5 200"),
-    ("null", "flat 3 5 200"),
-    ("300", "ok 3 2.2 0"),
+    ("299", "flat 3.0000 4.0000 100"),
+    ("150", "flat 3.0000 6.0000 300"),
+    ("149", "flat 3.0000 5.0000 200"),
+    ("null", "flat 3.0000 5.0000 200"),
+    ("300", "ok 3.0000 2.2000 0"),
   ] {
     expect verdict_in(sue.patch("/pipes/P-1", "\{\"diameter_mm\":{diameter}}")) == verdict
   }
@@ -96,14 +86,14 @@ fn judge_by_own_invert(sue: TestClient) {
   })
 
   first = sue.get("/pipes/P-2")
-  expect verdict_in(first) == "ok 19.9996 6 0"
-  expect verdict_in(drop_into_c(sue, "9699")) == "ok 6.0198 6 0"
-  expect verdict_in(drop_into_c(sue, "9700")) == "flat 5.9998 6 1"
+  expect verdict_in(first) == "ok 19.9996 6.0000 0"
+  expect verdict_in(drop_into_c(sue, "9699")) == "ok 6.0198 6.0000 0"
+  expect verdict_in(drop_into_c(sue, "9700")) == "flat 5.9998 6.0000 1"
   expect drop_into_c(sue, "null").body == first.body
   expect ["9000", "12000", "8999", "12001"].map(invert => drop_into_c(sue, invert).status())
     == [200, 200, 400, 400]
   kept = drop_into_c(sue, "10020")
-  expect verdict_in(kept) == "reverse -0.3999 6 321"
+  expect verdict_in(kept) == "reverse -0.3999 6.0000 321"
     and kept.int_at("downstream_invert_mm") == 10_020
   expect sue.get("/manholes/C").int_at("invert_mm") == 9000
   expect sue.get("/catchments/C").int_at("accumulated_area_m2") == 300
@@ -116,8 +106,8 @@ fn judge_by_own_invert(sue: TestClient) {
   expect sue.patch("/manholes/C", `{"invert_mm":10020}`).status() == 200
   expect sue.get("/pipes/P-2").body == kept.body
   expect sue.patch("/manholes/B", `{"invert_mm":10030}`).status() == 200
-  expect verdict_in(sue.get("/pipes/P-2")) == "flat 0.1999 6 291"
-  expect verdict_in(sue.get("/pipes/P-1")) == "ok 2.7 2.2 0"
+  expect verdict_in(sue.get("/pipes/P-2")) == "flat 0.1999 6.0000 291"
+  expect verdict_in(sue.get("/pipes/P-1")) == "ok 2.7000 2.2000 0"
 }
 
 fn search_and_download(sue: TestClient) {
@@ -128,7 +118,7 @@ fn search_and_download(sue: TestClient) {
     own_upstream_invert_mm: 10_400,
   })
 
-  expect verdict_in(sue.get("/pipes/P-3")) == "flat 3.7 4.5 80"
+  expect verdict_in(sue.get("/pipes/P-3")) == "flat 3.7000 4.5000 80"
   expect codes_in(find(sue, "shortfall_mm > 0", "&sort=shortfall_mm")) == "P-3 P-2"
   saved = post_search(sue, "Short", "shortfall_mm > 0", "shortfall_mm").int_at("id")
   expect codes_in(sue.get("/searches/{saved}/pipes")) == "P-3 P-2"
@@ -150,7 +140,7 @@ fn move_ends(sue: TestClient) {
   }
 
   moved = sue.patch("/pipes/P-3", `{"upstream":"C","own_upstream_invert_mm":null}`)
-  expect verdict_in(moved) == "reverse -0.1 4.5 460"
+  expect verdict_in(moved) == "reverse -0.1000 4.5000 460"
 }
 
 test "three pipes are judged by their own sizes and their own ends" with scenarios {
@@ -180,9 +170,9 @@ test "a survey from before own inverts and minimums by diameter keeps its slopes
     sue = signed_in("sue")
     expect minimums_in(sue.get("/minimum-grade")) == "3"
     expect ["P-1", "P-2", "P-3"].map(code => verdict_in(sue.get("/pipes/{code}")))
-      == ["ok 3 3 0", "flat 2.9999 3 1", "reverse -6 3 450"]
+      == ["ok 3.0000 3.0000 0", "flat 2.9999 3.0000 1", "reverse -6.0000 3.0000 450"]
     expect sue.patch("/manholes/B", `{"invert_mm":1300}`).status() == 200
-    expect verdict_in(sue.get("/pipes/P-3")) == "flat 0 3 150"
+    expect verdict_in(sue.get("/pipes/P-3")) == "flat 0.0000 3.0000 150"
   })
 }
 

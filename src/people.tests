@@ -4,8 +4,8 @@ import server/scenarios {
   start, wait,
 }
 import ./helpers {
-  ask_for_code, between, choose_password, invite_as, invitee_of, joined, mailed_code, path_of,
-  record_manhole, record_pipe, signed_in, try_login,
+  ask_for_code, between, choose_password, field_of_each, invite_as, invitee_of, joined, mailed_code,
+  path_of, record_manhole, record_pipe, signed_in, try_login,
 }
 import ./main { change_rows, with_server }
 
@@ -240,12 +240,6 @@ test "a write that's under way when its sender's access changes is only saved if
 
 // ## Who invited whom
 
-// One field of each person, as JSON.
-pub fn field_of_each(supervisor: TestClient, field: Str) -> Text {
-  page = supervisor.get("/people")
-  List.filled_by(page.int_at("items.size"), i => page.json_at("items.{i}.{field}")).join(" ")
-}
-
 test "a person shows who last invited them, even once that supervisor is disabled" {
   with_server(() => {
     (sue, bob) = (signed_in("sue"), joined("bob", :supervisor))
@@ -264,7 +258,8 @@ test "a person shows who last invited them, even once that supervisor is disable
     expect ["role", "status", "invited_by"].map(field => cal.text_at(field)).join(" ")
       == "surveyor active bob@example.com"
     expect try_login("sue", "sue's password").json_at("invited_by") == "null"
-    expect field_of_each(sue, "invited_by") == `null "sue@example.com" "bob@example.com"`
+    expect field_of_each(sue.get("/people"), "invited_by")
+      == `null "sue@example.com" "bob@example.com"`
   })
 }
 
@@ -273,9 +268,9 @@ test "an invitation from before that was recorded shows nobody, until it's sent 
     sue = signed_in("sue")
     _ = invitee_of(sue, "cal", :surveyor)
     change_rows("delete from invitation")
-    expect field_of_each(sue, "invited_by") == "null null"
+    expect field_of_each(sue.get("/people"), "invited_by") == "null null"
     _ = invitee_of(sue, "cal", :surveyor)
-    expect field_of_each(sue, "invited_by") == `null "sue@example.com"`
+    expect field_of_each(sue.get("/people"), "invited_by") == `null "sue@example.com"`
   })
 }
 
@@ -287,15 +282,7 @@ test "wherever a person is returned, it says whether they're the head" {
     expect invite_as(sue, "cal", :supervisor).json_at("is_head") == "false"
     expect try_login("sue", "sue's password").json_at("is_head") == "true"
     expect try_login("bob", "bob's password").json_at("is_head") == "false"
-    expect field_of_each(sue, "is_head") == "true false false"
-  })
-}
-
-// Everyone's address, role and status.
-fn roster(supervisor: TestClient) -> List<Text> {
-  page = supervisor.get("/people")
-  List.filled_by(page.int_at("items.size"), i => {
-    ["email", "role", "status"].map(field => page.text_at("items.{i}.{field}")).join(" ")
+    expect field_of_each(sue.get("/people"), "is_head") == "true false false"
   })
 }
 
@@ -310,10 +297,11 @@ test "an ordinary supervisor can't appoint another, and the rest of that request
     expect invite_as(bob, "cal", :supervisor).status() == 403
     expect bob.patch(cal, `{"role":"supervisor","is_disabled":true}`).status() == 403
     expect consistently(20s, () => since.outgoing_calls("MAIL").is_empty())
-    expect roster(bob) == [
-      "sue@example.com supervisor active",
-      "bob@example.com supervisor active",
-      "cal@example.com surveyor invited",
+    everyone = bob.get("/people")
+    expect ["email", "role", "status"].map(field => field_of_each(everyone, field)) == [
+      `"sue@example.com" "bob@example.com" "cal@example.com"`,
+      `"supervisor" "supervisor" "surveyor"`,
+      `"active" "active" "invited"`,
     ]
 
     expect choose_password(code, "cal's password").status() == 204
@@ -365,7 +353,10 @@ test "a supervisor who may not enable someone sends them nothing" {
 
     since = checkpoint()
     expect sam.patch(bob.path, `{"is_disabled":false}`).status() == 403
-    expect mails_sent(since) == 0 and roster(sue)[2] == "bob@example.com supervisor disabled"
+    expect mails_sent(since) == 0
+    everyone = sue.get("/people")
+    expect ["email", "role", "status"].map(field => everyone.text_at("items.2.{field}"))
+      == ["bob@example.com", "supervisor", "disabled"]
   })
 }
 

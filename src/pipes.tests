@@ -1,13 +1,11 @@
 import tasks
 import server/scenarios { Reply, TestClient }
 import ./helpers {
-  between, joined, post_manhole, post_pipe, record_manhole, record_pipe, signed_in,
+  between, joined, post_manhole, post_pipe, record_manhole, record_pipe, signed_in, verdict_in,
 }
 import ./main { with_server }
 
 with scenarios
-
-fn grade_in(reply: Reply) -> Text { "{reply.json_at("slope_permille")} {reply.text_at("flag")}" }
 
 fn with_two_manholes(scene: fn(TestClient)) {
   with_server(() => {
@@ -33,12 +31,13 @@ test "a new pipe is shown with its inverts, slope and flag" {
 test "a slope and a flag follow every correction" {
   with_two_manholes(ann => {
     record_pipe(ann, between("P-1", "A", "B"))
-    expect grade_in(ann.patch("/pipes/P-1", `{"length_mm":100000}`)) == "3.0000 flat"
+    expect verdict_in(ann.patch("/pipes/P-1", `{"length_mm":100000}`)) == "flat 3.0000 5.0000 200"
     _ = signed_in("sue").put("/minimum-grade", `{"permille":3}`)
-    expect grade_in(ann.get("/pipes/P-1")) == "3.0000 ok"
+    expect verdict_in(ann.get("/pipes/P-1")) == "ok 3.0000 3.0000 0"
     _ = ann.patch("/manholes/B", `{"invert_mm":1301}`)
-    expect grade_in(ann.get("/pipes/P-1")) == "-0.0100 reverse"
-    expect grade_in(ann.patch("/pipes/P-1", `{"upstream":"B","downstream":"A"}`)) == "0.0100 flat"
+    expect verdict_in(ann.get("/pipes/P-1")) == "reverse -0.0100 3.0000 301"
+    expect verdict_in(ann.patch("/pipes/P-1", `{"upstream":"B","downstream":"A"}`))
+      == "flat 0.0100 3.0000 299"
   })
 }
 
@@ -121,11 +120,14 @@ fn inverts_in(reply: Reply) -> Text {
 test "an end is at its own invert if it has one, and otherwise at its manhole's" {
   with_pipe(ann => {
     dropping = post_pipe(ann, Pipe { ..between("P-2", "A", "B"), own_downstream_invert_mm: 1350 })
-    expect inverts_in(dropping) == "null 1300 1350 1350" and grade_in(dropping) == "-1.0000 reverse"
+    expect inverts_in(dropping) == "null 1300 1350 1350"
+    expect verdict_in(dropping) == "reverse -1.0000 5.0000 300"
     raised = ann.patch("/pipes/P-2", `{"own_upstream_invert_mm":1400}`)
-    expect inverts_in(raised) == "1400 1400 1350 1350" and grade_in(raised) == "1.0000 flat"
+    expect inverts_in(raised) == "1400 1400 1350 1350"
+    expect verdict_in(raised) == "flat 1.0000 5.0000 200"
     cleared = ann.patch("/pipes/P-2", `{"own_downstream_invert_mm":null}`)
-    expect inverts_in(cleared) == "1400 1400 null 1000" and grade_in(cleared) == "8.0000 ok"
+    expect inverts_in(cleared) == "1400 1400 null 1000"
+    expect verdict_in(cleared) == "ok 8.0000 5.0000 0"
     expect inverts_in(ann.get("/pipes/P-1")) == "null 1300 null 1000"
   })
 }

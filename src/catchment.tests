@@ -1,9 +1,8 @@
-import tasks
-import server/scenarios { Reply, TestClient, set_peer, wait }
+import server/scenarios { Reply, TestClient }
 import ./helpers {
   areas_in, between, field_of_each, pages_of, ranked_for, record_manhole, record_pipe, signed_in,
 }
-import ./main { with_server }
+import ./main { interrupted, with_server }
 
 with scenarios
 
@@ -50,14 +49,11 @@ test "totals follow a corrected area or pipe, and not the inverts" {
 
 test "a total is of the network at one moment, while a crew is changing it" {
   with_network(["AB"], sue => {
-    // A slow database draws the request out, so that the changes can come between any of its steps.
     for half_seconds in 0..16 {
-      set_peer("sql", :slow(1s))
-      (reply, _) = tasks.all(
+      reply = interrupted(
+        half_seconds,
         () => sue.get("/catchments/B"),
         () => {
-          wait(250ms + 500ms * half_seconds)
-          set_peer("sql", :ok)
           record_manhole(sue, "F", 0, 100_000)
           record_pipe(sue, between("FA", "F", "A"))
         },

@@ -3,8 +3,9 @@ import json
 import keys { FakeKeys }
 import random
 import sql
+import tasks
 import server/db
-import server/scenarios { Reply, TestClient }
+import server/scenarios { Reply, TestClient, set_peer, wait }
 import server/test_db
 import ./helpers {
   between, codes_in, find, minimums_in, post_manhole, post_search, put_minimums, ranked_for,
@@ -36,6 +37,22 @@ pub fn change_rows(statement: sql.Statement) {
   with Keys, KeyChecks = database_key(), db.Pool = db.new_pool(), db.Db = test_db.of_scene() {
     _ = db.must_change(statement)
   }
+}
+
+// Returns what `request` gets if `change` is made while it's under way. A slow database draws the
+// request out, so that by trying each delay a test can put the change between any of its steps.
+pub fn interrupted<T>(half_seconds: Int, request: fn() -> T, change: fn()) -> T {
+  set_peer("sql", :slow(1s))
+  (reply, _) = tasks.all(
+    () => request(),
+    () => {
+      wait(250ms + 500ms * half_seconds)
+      set_peer("sql", :ok)
+      change()
+    },
+  )
+
+  reply
 }
 
 // ## Judging pipes, from end to end

@@ -1,10 +1,9 @@
-import tasks
-import server/scenarios { TestClient, set_peer, wait }
+import server/scenarios { TestClient }
 import ./helpers {
   areas_in, between, find, joined, post_manhole, put_minimums, ranked_for, record_manhole,
   record_pipe, record_town, rows_in, sheet_for, signed_in,
 }
-import ./main { with_server }
+import ./main { interrupted, with_server }
 import ./pipes { Pipe }
 
 with scenarios
@@ -115,12 +114,10 @@ test "a filtered download goes by the list and the own inverts of one moment" {
     for half_seconds in 0..16 {
       _ = put_minimums(sue, 0, [(300, 10)])
       _ = sue.patch("/pipes/P1", `{"own_upstream_invert_mm":50}`)
-      set_peer("sql", :slow(1s))
-      (sheet, _) = tasks.all(
+      sheet = interrupted(
+        half_seconds,
         () => sheet_for(sue, "shortfall_mm > 50"),
         () => {
-          wait(250ms + 500ms * half_seconds)
-          set_peer("sql", :ok)
           expect put_minimums(sue, 0, [(200, 2)]).status() == 200
           expect sue.patch("/pipes/P1", `{"own_upstream_invert_mm":0}`).status() == 200
         },
@@ -139,16 +136,12 @@ test "a download goes by the minimum and the measurements of one moment" {
     record_manhole(sue, "B", 0)
     record_pipe(sue, between("P1", "A", "B"))
 
-    // The pipe meets the minimum at every moment, but its new slope is below the old minimum. A
-    // slow database draws the download out, so that the two changes can come between any of its
-    // steps.
+    // The pipe meets the minimum at every moment, but its new slope is below the old minimum.
     for half_seconds in 0..16 {
-      set_peer("sql", :slow(1s))
-      (sheet, _) = tasks.all(
+      sheet = interrupted(
+        half_seconds,
         () => sheet_for(sue),
         () => {
-          wait(250ms + 500ms * half_seconds)
-          set_peer("sql", :ok)
           expect sue.put("/minimum-grade", `{"permille":2}`).status() == 200
           expect sue.patch("/manholes/A", `{"invert_mm":150}`).status() == 200
         },
@@ -333,12 +326,10 @@ test "a ranked download has the pipes and the areas of one moment" {
     for half_seconds in 0..24 {
       record_manhole(sue, "C", 0, 100)
       record_pipe(sue, between("CA", "C", "A"))
-      set_peer("sql", :slow(1s))
-      (sheet, _) = tasks.all(
+      sheet = interrupted(
+        half_seconds,
         () => ranked_for(sue),
         () => {
-          wait(250ms + 500ms * half_seconds)
-          set_peer("sql", :ok)
           expect sue.patch("/manholes/A", `{"invert_mm":250,"area_m2":10}`).status() == 200
           expect sue.delete("/pipes/CA").status() == 204
           expect sue.delete("/manholes/C").status() == 204

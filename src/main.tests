@@ -15,8 +15,19 @@ import ./pipes { Pipe }
 
 pub fn with_server(scene: fn()) { with_server_on(database.Migrations.steps, scene) }
 
+// The builds whose databases the tests upgrade, and how many of the migrations each had.
+pub table OlderBuild          | migrations: Size {
+  before_minimums_by_diameter | 12  // Its last was keep_one_head.
+  before_plain_marks          | 14  // Its last was add_own_inverts.
+}
+
+// Starts on an older build's database, which has these rows.
+pub fn with_upgraded_server(build: OlderBuild, rows: Sql, scene: fn()) {
+  with_server_on(database.Migrations.steps[..build.migrations], inserts: [rows], scene)
+}
+
 // Starts on a database that has had these steps. The server runs any that are left.
-pub fn with_server_on(steps: [db.Step], inserts: [Sql] = [], scene: fn()) {
+fn with_server_on(steps: [db.Step], inserts: [Sql] = [], scene: fn()) {
   settings: [Str] = [
     "SUPERVISOR_EMAIL=sue@example.com",
     "SUPERVISOR_PASSWORD=sue's password",
@@ -183,7 +194,7 @@ const old_survey: Sql = """
 
 test "a survey from before own inverts and minimums by diameter keeps its slopes and flags"
     with scenarios {
-  with_server_on(database.Migrations.steps[..12], inserts: [old_survey], () => {
+  with_upgraded_server(:before_minimums_by_diameter, old_survey, () => {
     sue = signed_in("sue")
     expect minimums_in(sue.get("/minimum-grade")) == "3"
     expect ["P-1", "P-2", "P-3"].map(code => verdict_in(sue.get("/pipes/{code}")))

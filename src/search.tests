@@ -9,7 +9,7 @@ import ./helpers {
   between, codes_in, expect_flags_named, find, joined, pages_of, post_search, record_manhole,
   record_oaks, record_pipe, record_town, sheet_for, signed_in,
 }
-import ./main { change_rows, with_server, with_server_on }
+import ./main { change_rows, with_server, with_upgraded_server }
 import ./pipes { Pipe }
 
 test "an engineer searches by grade, diameter, material or street" with scenarios {
@@ -510,7 +510,7 @@ const old_lookalikes: Sql = """
   """
 
 test "a saved search finds lookalikes that an older build recorded" with scenarios {
-  with_server_on(database.Migrations.steps[..14], inserts: [old_lookalikes], () => {
+  with_upgraded_server(:before_plain_marks, old_lookalikes, () => {
     change_rows("""
       insert into saved_search select 1, id, 'Oak', 'street = "Oak Street"', '' from st_member
       """)
@@ -619,7 +619,7 @@ const old_characters: Sql = """
 
 test "of all the characters in an older build's names, just spaces and apostrophes are made alike"
     with scenarios {
-  with_server_on(database.Migrations.steps[..14], inserts: [old_characters], () => {
+  with_upgraded_server(:before_plain_marks, old_characters, () => {
     sue = signed_in("sue")
     spaces = characters().filter(character => character.is_space() and Int(character) >= 32)
     apostrophes: List<Char> = ['\'', '‘', '’']

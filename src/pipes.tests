@@ -1,9 +1,10 @@
 import tasks
 import server/scenarios { Reply, TestClient }
 import ./helpers {
-  between, joined, post_manhole, post_pipe, record_manhole, record_pipe, signed_in, verdict_in,
+  between, joined, minimums_in, post_manhole, post_pipe, record_manhole, record_pipe, signed_in,
+  verdict_in,
 }
-import ./main { with_server }
+import ./main { with_server, with_upgraded_server }
 
 with scenarios
 
@@ -249,5 +250,25 @@ test "if a manhole's correction would shut out an own invert that's set at once,
     has_room = shown.int_at("invert_mm") <= 1500 <= shown.int_at("rim_mm")
     expect has_room == (statuses[0] == 409)
     expect has_room == ann.get("/pipes").body.contains(`invert_mm":1500`)
+  })
+}
+
+// ## An older build's pipes
+
+const old_survey: Sql = """
+  update minimum_grade set permille = 3;
+  insert into manhole values ('A', 2000, 1300, 0), ('B', 2000, 1000, 0);
+  insert into pipe (code, upstream, downstream, length_mm, diameter_mm) values
+    ('P-1', 'A', 'B', 100000, 300), ('P-2', 'A', 'B', 100001, null), ('P-3', 'B', 'A', 50000, 150)
+  """
+
+test "a survey from before own inverts and minimums by diameter keeps its slopes and flags" {
+  with_upgraded_server(:before_minimums_by_diameter, old_survey, () => {
+    sue = signed_in("sue")
+    expect minimums_in(sue.get("/minimum-grade")) == "3"
+    expect ["P-1", "P-2", "P-3"].map(code => verdict_in(sue.get("/pipes/{code}")))
+      == ["ok 3.0000 3.0000 0", "flat 2.9999 3.0000 1", "reverse -6.0000 3.0000 450"]
+    expect sue.patch("/manholes/B", `{"invert_mm":1300}`).status() == 200
+    expect verdict_in(sue.get("/pipes/P-3")) == "flat 0.0000 3.0000 150"
   })
 }

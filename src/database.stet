@@ -105,8 +105,8 @@ pub Migrations is db.Schema {
           add column own_downstream_invert_mm bigint
         """,
     ).block_rollback(),
-    // This does what fields.with_plain_marks does, to the keys that are already stored. An older
-    // build would store keys that no search finds, so it mustn't start.
+    // This does what text_match.with_plain_marks does, to the keys that are already stored. An
+    // older build would store keys that no search finds, so it mustn't start.
     db.step(
       "give_keys_plain_marks",
       """

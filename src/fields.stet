@@ -28,20 +28,3 @@ fn is_name(text: Str) -> Bool {
 
 expect is_name("Rue de l'Église")
 expect not ["", " ", "a\nb", "a\u{0}"].any(text => is_name(text))
-
-// Makes each run of spaces one ordinary space, even at an end, and each curly apostrophe a straight
-// one. Pipes' stored keys go through this, so a change to it needs a migration.
-pub fn with_plain_marks(text: Str) -> Text {
-  var plain = ""
-  for character in text.chars {
-    if character.is_space() {
-      if not plain.ends_with(" ") { plain.push(' ') }
-    } else {
-      plain.push_char(if character is '‘' | '’' { '\'' } else { character })
-    }
-  }
-
-  plain
-}
-
-expect with_plain_marks("  ‘T \u{a0}Hooft’s\t") == " 'T Hooft's "

@@ -4,15 +4,15 @@ import error
 import format { Flat }
 import json { Json }
 import sql { Row }
-import unicode
 import server/db { Tx }
 import server/http { Created, Patch, SignedIn }
 import server/verbs { Verbs }
 import ./access { Recorder }
-import ./fields { Code, Name, with_plain_marks }
+import ./fields { Code, Name }
 import ./grade { Diameter, Elevation, Flag, Length, Minimum, Profile, Slope }
 import ./manholes
 import ./removals
+import ./text_match
 
 pub fn add_routes(edit router: http.Router<Text>) {
   router.query("GET /pipes/:code", show_pipe)
@@ -47,12 +47,10 @@ Stored is Row { keyed_by = ["code"] }
 fn Stored.of(pipe: Pipe) -> Stored {
   Stored {
     pipe,
-    material_key: pipe.material.map(name => key_of(name)),
-    street_key: pipe.street.map(name => key_of(name)),
+    material_key: pipe.material.map(name => text_match.key_of(name)),
+    street_key: pipe.street.map(name => text_match.key_of(name)),
   }
 }
-
-fn key_of(name: Name) -> Text { with_plain_marks(unicode.name_key(name)) }
 
 // ## What's worked out from it
 

@@ -1,18 +1,16 @@
 // Searching pipes by a filter, such as `slope_permille < 2 and material = "clay"`.
-import error
-import filters { Comparison, Filter, Operand, Value }
+import filters
 import sql { Row }
-import unicode
 import server/db { Page, PageRequest, Tx }
 import server/db_query { FieldOf, Query, column }
 import server/http { SignedIn }
 import server/owned
 import server/verbs { Verbs }
 import ./access
-import ./fields { with_plain_marks }
-import ./grade { Flag, Slope }
+import ./grade { Slope }
 import ./parameters { Only }
 import ./pipes { Graded, Measured }
+import ./text_match { TextField }
 
 pub fn add_routes(edit router: http.Router<Text>) { router.query("GET /pipes", search_pipes) }
 
@@ -52,9 +50,11 @@ fn query(search: Search) -> Query {
     filters.parse(search.filter)
   }
 
-  respell(edit filter)
+  texts = text_fields()
+  text_match.respell(edit filter, texts)
   db_query.build("pipes", filter, filters.parse_sort(search.sort), _ => {
-    db_query.table(searchable(), fields(), rule: filters.everything(), key: ["code"])
+    fields = texts.flat_map(text => text.query_fields()) + number_fields()
+    db_query.table(searchable(), fields, rule: filters.everything(), key: ["code"])
   })
 }
 
@@ -96,15 +96,21 @@ fn searchable() -> sql.Rows<Searchable> {
     """
 }
 
-fn fields() -> List<FieldOf<Searchable>> {
+fn text_fields() -> List<TextField<Searchable>> {
   [
-    column("code", :text),
-    column("upstream", :text),
-    column("downstream", :text),
+    TextField { kind: :code, shown: "code", key: "code_key" },
+    TextField { kind: :code, shown: "upstream", key: "upstream_key" },
+    TextField { kind: :code, shown: "downstream", key: "downstream_key" },
+    TextField { kind: :name, shown: "material", key: "material_key" },
+    TextField { kind: :name, shown: "street", key: "street_key" },
+    TextField { kind: :flag, shown: "flag", key: "flag" },
+  ]
+}
+
+fn number_fields() -> List<FieldOf<Searchable>> {
+  [
     column("length_mm", :int),
     column("diameter_mm", :int),
-    column<Searchable>("material", :text).compared_by(column("material_key", :text), untrimmed_key),
-    column<Searchable>("street", :text).compared_by(column("street_key", :text), untrimmed_key),
     column("upstream_invert_mm", :int),
     column("downstream_invert_mm", :int),
     column("own_upstream_invert_mm", :int),
@@ -112,83 +118,5 @@ fn fields() -> List<FieldOf<Searchable>> {
     column("slope_permille", :decimal),
     column("minimum_permille", :decimal),
     column("shortfall_mm", :int),
-    column<Searchable>("flag", :text).compared_by(column("flag", :text), untrimmed_key),
-    key_field("code", "code_key"),
-    key_field("upstream", "upstream_key"),
-    key_field("downstream", "downstream_key"),
   ]
-}
-
-// ## Spaces and case
-// A stored key has no spaces at its ends, so they're dropped from a text that's compared with all
-// of one. They count in a text that's looked for inside one, or "Oak " would find Oakland Road.
-// A key's gaps and apostrophes are plain ones, so every text's are made plain too.
-//
-// A key is in lower case, as a flag is. A code is compared and sorted in its own capitals, since
-// its key would have no index, and would put '_' before the letters. So a text is put in capitals
-// to meet a code, which only goes by its key to meet a street, a material or a flag.
-
-// The dots keep the text's ends from being trimmed.
-fn untrimmed_key(value: Value) -> Value {
-  :text(name) = value else return value
-  :text(unicode.name_key(".{name}.").trim_prefix(".").trim_suffix("."))
-}
-
-expect untrimmed_key(:text(". ST.")).is_same_as(:text(". st."))
-
-fn key_name(field: Str) -> Text { "lower({field})" }
-
-fn key_field(field: Str, key: sql.ColumnOf<Searchable>) -> FieldOf<Searchable> {
-  column(key, :text, named: key_name(field)).compared_by(column(key, :text), untrimmed_key)
-}
-
-fn is_code(operand: Operand) -> Bool {
-  operand is :field(name) and name.text is "code" | "upstream" | "downstream"
-}
-
-fn has_key(operand: Operand) -> Bool {
-  operand is :field(name) and name.text is "street" | "material" | "flag"
-}
-
-// allow(may-not-terminate): it walks a tree, which `filters.parse` keeps to 100 levels.
-fn respell(edit filter: Filter) {
-  match edit filter {
-    :all_of(parts) | :any_of(parts) | :none_of(parts) => for edit part in parts {
-      respell(edit part)
-    }
-    :is_null(_) | :exists(_, _) => {}
-    :compare(left, comparison, right) => {
-      respell_side(edit left, comparison, right)
-      respell_side(edit right, comparison, left)
-    }
-    :one_of(other, values) => {
-      for edit value in values { respell_text(edit value, :equal, other) }
-      if edit other is :value(value) { respell_text(edit value, :equal, :value(:null)) }
-    }
-  }
-}
-
-fn respell_side(edit side: Operand, comparison: Comparison, other: Operand) {
-  needs_key = is_code(side) and has_key(other)
-  match edit side {
-    :field(name) => if needs_key { name.text = key_name(name.text) }
-    :value(value) => respell_text(edit value, comparison, other)
-  }
-}
-
-fn respell_text(edit value: Value, comparison: Comparison, other: Operand) {
-  :text(typed) = value else return
-  text = with_plain_marks(typed)
-  if comparison == :equal and other is :field(name) and name.text == "flag" { check_flag(text) }
-  value = :text(if comparison is :contains | :starts_with | :like { text } else { text.trim() })
-  if is_code(other) and untrimmed_key(value) is :text(key) { value = :text(key.upper_ascii()) }
-}
-
-// A misspelled flag would find nothing, which reads as if no pipe had that fault.
-fn check_flag(text: Str) {
-  error.check(
-    Flag.from_name(unicode.name_key(text)) is not none,
-    "A flag is ok, flat or reverse.",
-    code: "unknown_flag",
-  )
 }

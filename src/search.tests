@@ -1,6 +1,7 @@
 import fake_net
 import json
 import random
+import unicode
 import server/scenarios { TestClient }
 import server/test_db
 import ./database

@@ -1,9 +1,10 @@
 // The totals of all the manholes at once. Searching upstream from each would take minutes in a
-// city, so each search goes on from that of a manhole which drains into it.
+// city, so each search goes on from that of a manhole which drains into it. That's still slow
+// if very many manholes are each fed by two large, separate catchments.
 part of drainage
 
 // Has none for each manhole that's on a loop.
-pub fn Network.accumulated_areas(self) -> List<Int?> {
+pub fn Network.all_totals(self) -> List<Int?> {
   claim result.size == @areas.size
   claim every manhole in 0..@areas.size { @is_total(manhole, result[manhole]) }
 

@@ -64,8 +64,9 @@ pub fn Network.of(take areas: List<Area>, take links: List<Link>) -> Network? {
   Network { areas, links, inflows, outflows }
 }
 
-// Returns none for a manhole that's on a loop.
-pub fn Network.accumulated_area(self, manhole: Size) -> Int? {
+// Searches upstream from one manhole, and returns none if it's on a loop. That's one pass over the
+// network whatever its shape, where `all_totals` can take a pass for each manhole.
+pub fn Network.one_total(self, manhole: Size) -> Int? {
   require manhole < @areas.size
   claim (result is none) == is_on_loop(@links, manhole)
   claim if result is some(total) {

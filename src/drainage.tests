@@ -4,8 +4,8 @@ fn network(take areas: List<Area>, pipes: [(Int, Int)]) -> Network {
 
 // Works them out one at a time and all at once, which have to agree.
 fn Network.totals(self) -> List<Int?> {
-  each_alone = List.filled_by(@areas.size, manhole => @accumulated_area(manhole))
-  expect @accumulated_areas() == each_alone
+  each_alone = List.filled_by(@areas.size, manhole => @one_total(manhole))
+  expect @all_totals() == each_alone
   each_alone
 }
 
@@ -49,7 +49,7 @@ test "two manholes share a loop exactly when each drains to the other" (pipes: L
   drainage = network(List.filled(6, 1), pipes.map(((from, to)) => (Int(from), Int(to))))
   (numbers, leads) = (drainage.loop_numbers(), routes(pipes))
   for a in 0..6 {
-    expect (numbers[a] is not none) == (drainage.accumulated_area(a) is none)
+    expect (numbers[a] is not none) == (drainage.one_total(a) is none)
     for b in 0..6 {
       expect (numbers[a] is not none and numbers[a] == numbers[b]) == (leads[a][b] and leads[b][a])
     }
@@ -82,6 +82,6 @@ test "a trunk with 100,000 side streets is totalled quickly, however it's number
     pipes = pipes.map(((from, to)) => (count - 1 - from, count - 1 - to))
   }
 
-  totals = network(List.filled(count, 1), pipes).accumulated_areas()
+  totals = network(List.filled(count, 1), pipes).all_totals()
   expect totals[if is_reversed { 1 } else { count - 2 }] == count - 1
 }

@@ -73,6 +73,8 @@ pub spec fn Survey.is_right(self, shown: Catchment) -> Bool {
 
 // ## Catchments
 
+// This searches once for each code, so it's for one manhole or a page of them. Picking those out of
+// `totals` would make even one total time out, on the shape of network that's slow to rank.
 pub fn Survey.catchments(self, codes: [Text]) -> List<Catchment>? {
   claim never panics
   claim (result is not none) == (@is_sound() and every code in codes { @has_manhole(code) })
@@ -97,7 +99,7 @@ fn Survey.catchment(self, network: Network, number: Size) -> Catchment {
   claim result.code == @manholes[number].code and @is_right(result)
 
   manhole = @manholes[number]
-  total = network.accumulated_area(number)
+  total = network.one_total(number)
   proof same_area(self, network, number)
   Catchment {
     code: manhole.code,
@@ -128,7 +130,7 @@ pub fn Survey.totals(self) -> Map<Text, Int?>? {
 
   numbered = try @numbered()
   var totals = Map<Text, Int?>()
-  for number, total in numbered.network.accumulated_areas() {
+  for number, total in numbered.network.all_totals() {
     invariant every manhole in @manholes[..number] { totals.has(manhole.code) }
     invariant every code, earlier in totals { @has_manhole(code) and @is_total(code, earlier) }
 

@@ -26,6 +26,25 @@ test "every total at once goes by the codes too, and a manhole on a loop has non
   expect survey_of([("A", 1)], ["AB"]).totals() is none
 }
 
+// `totals` would search one of the lines again for each manhole below them, and run out of time.
+test "one total is quick where two long lines both feed each of 100,000 manholes" {
+  line = 50_000
+  var ends = List<(Int, Int)>()
+  for at in 1..line { ends.append([(at - 1, at), (line + at - 1, line + at)]) }
+  for fed in 2 * line..4 * line { ends.append([(line - 1, fed), (2 * line - 1, fed)]) }
+  recorded = Survey {
+    manholes: List.filled_by(4 * line, at => Node { code: "{at}", area_m2: 1 }),
+    pipes: ends.map(((from, to)) => Edge {
+      code: "{from}-{to}",
+      upstream: "{from}",
+      downstream: "{to}",
+    }),
+  }
+
+  shown = recorded.catchments(["{3 * line}"]) else panic("the survey is sound")
+  expect shown[0].accumulated_area_m2 == 2 * line + 1
+}
+
 test "loops that share a manhole are one, and a pipe between two loops is in neither" {
   manholes: [(Str, Area)] = [("A", 1), ("B", 1), ("C", 1), ("D", 1), ("E", 1), ("F", 1)]
   recorded = survey_of(manholes, ["FA", "AF", "FC", "CF", "CD", "DB", "BD", "BE"])

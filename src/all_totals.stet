@@ -24,19 +24,6 @@ pub fn Network.all_totals(self) -> List<Int?> {
   totals
 }
 
-pub spec fn Network.area_through(self, manhole: Int) -> Int {
-  range_list(0, @areas.size)
-    .sum(other => if drains_to(@links, other, manhole) { @areas[other] } else { 0 })
-}
-
-pub spec fn Network.is_total(self, manhole: Int, total: Int?) -> Bool {
-  if total is some(area) {
-    not is_on_loop(@links, manhole) and area == @area_through(manhole)
-  } else {
-    is_on_loop(@links, manhole)
-  }
-}
-
 // Any order gives the same totals. This one goes down the longest way to each manhole, and then
 // down each branch in turn, so that what's left to search is mostly the short side branches.
 fn Network.walking_order(self) -> List<u32> {

@@ -64,15 +64,28 @@ pub fn Network.of(take areas: List<Area>, take links: List<Link>) -> Network? {
   Network { areas, links, inflows, outflows }
 }
 
+// ## Totals
+
+// The area of the manhole and of each one upstream of it, counted once.
+pub spec fn Network.area_through(self, manhole: Int) -> Int {
+  range_list(0, @areas.size)
+    .sum(other => if drains_to(@links, other, manhole) { @areas[other] } else { 0 })
+}
+
+// Whether this is the manhole's total, or is none because it's on a loop.
+pub spec fn Network.is_total(self, manhole: Int, total: Int?) -> Bool {
+  if total is some(area) {
+    not is_on_loop(@links, manhole) and area == @area_through(manhole)
+  } else {
+    is_on_loop(@links, manhole)
+  }
+}
+
 // Searches upstream from one manhole, and returns none if it's on a loop. That's one pass over the
 // network whatever its shape, where `all_totals` can take a pass for each manhole.
 pub fn Network.one_total(self, manhole: Size) -> Int? {
   require manhole < @areas.size
-  claim (result is none) == is_on_loop(@links, manhole)
-  claim if result is some(total) {
-    total == range_list(0, @areas.size)
-      .sum(other => if drains_to(@links, other, manhole) { @areas[other] } else { 0 })
-  }
+  claim @is_total(manhole, result)
 
   is_upstream = @catchment_of(manhole)
   if @links.any(link => link.from == manhole and is_upstream[link.to]) { return none }

@@ -55,6 +55,15 @@ pub spec fn Survey.area_through(self, code: Str) -> Int {
   @manholes.sum(other => if @flows_to(other.code, code) { other.area_m2 } else { 0 })
 }
 
+// Whether this is the manhole's total, or is none because it's on a loop.
+pub spec fn Survey.is_total(self, code: Str, total: Int?) -> Bool {
+  if total is some(area) {
+    not @is_on_loop(code) and area == @area_through(code)
+  } else {
+    @is_on_loop(code)
+  }
+}
+
 pub data Catchment { code: Text, area_m2: Area, accumulated_area_m2: Int?, is_on_loop: Bool }
 pub Catchment is Json { writes_null = true }
 
@@ -64,11 +73,7 @@ pub spec fn Survey.is_right(self, shown: Catchment) -> Bool {
     manhole.code == shown.code and manhole.area_m2 == shown.area_m2
   })
     and shown.is_on_loop == @is_on_loop(shown.code)
-    and if shown.accumulated_area_m2 is some(total) {
-      not shown.is_on_loop and total == @area_through(shown.code)
-    } else {
-      shown.is_on_loop
-    }
+    and @is_total(shown.code, shown.accumulated_area_m2)
 }
 
 // ## Catchments
@@ -110,15 +115,6 @@ fn Survey.catchment(self, network: Network, number: Size) -> Catchment {
 }
 
 // ## Every total at once
-
-// Whether this is the manhole's total, or is none because it's on a loop.
-pub spec fn Survey.is_total(self, code: Str, total: Int?) -> Bool {
-  if total is some(area) {
-    not @is_on_loop(code) and area == @area_through(code)
-  } else {
-    @is_on_loop(code)
-  }
-}
 
 // Each manhole's total, by its code. For more than a page, this is far quicker than `catchments`.
 pub fn Survey.totals(self) -> Map<Text, Int?>? {
@@ -227,9 +223,7 @@ proof fn same_flow(survey: Survey, network: Network, from: Int, to: Int) {
 
 proof fn same_area(survey: Survey, network: Network, number: Int) {
   require survey.is_numbered_as(network), 0 <= number < survey.manholes.size
-  claim survey.area_through(survey.manholes[number].code)
-    == range_list(0, network.areas.size)
-      .sum(other => if drains_to(network.links, other, number) { network.areas[other] } else { 0 })
+  claim survey.area_through(survey.manholes[number].code) == network.area_through(number)
 
   prove every other in 0..survey.manholes.size {
     drains_to(network.links, other, number)

@@ -151,6 +151,23 @@ fn Network.mark_upstream(self, manhole: Size, edit is_upstream: [Bool]) -> List<
   found
 }
 
+// ## For the searches of both totals and loops
+
+spec fn is_found(found: [u32], manhole: Int) -> Bool {
+  any each in found { each == manhole }
+}
+
+fn set_all<T: Plain + Equal>(edit items: [T], places: [u32], value: T) {
+  proved require every place in places { place < items.size }
+  claim items.size == old items.size
+  claim every place in places { identical(items[place], value) }
+  claim every at in 0..items.size {
+    identical(items[at], (old items)[at]) or any place in places { place == at }
+  }
+
+  for place in places { items[place] = value }
+}
+
 // ## Lemmas
 
 proof fn some_steps_suffice(links: [Link], from: Int, to: Int, steps: Steps) {
@@ -167,6 +184,13 @@ proof fn drains_through(links: [Link], link: Link, to: Int) {
   } by {
     some_steps_suffice(links, link.from, to, Steps { count: max(steps.count, 0) + 1 })
   }
+}
+
+proof fn drains_along(links: [Link], link: Link) {
+  require links.has(link)
+  claim drains_to(links, link.from, link.to)
+
+  drains_through(links, link, link.to)
 }
 
 // The search finds nothing that isn't upstream, since each find has a pipe to an earlier one.

@@ -136,27 +136,9 @@ fn search(flows: Graph, start: Size, edit is_barred: [Bool]) -> List<u32> {
   found
 }
 
-fn set_all<T: Plain + Equal>(edit items: [T], places: [u32], value: T) {
-  proved require every place in places { place < items.size }
-  claim items.size == old items.size
-  claim every place in places { identical(items[place], value) }
-  claim every at in 0..items.size {
-    identical(items[at], (old items)[at]) or any place in places { place == at }
-  }
-
-  for place in places { items[place] = value }
-}
-
 // ## Lemmas
 
 proof fn drains_to_itself(links: [Link], manhole: Int) { claim drains_to(links, manhole, manhole) }
-
-proof fn drains_along(links: [Link], link: Link) {
-  require links.has(link)
-  claim drains_to(links, link.from, link.to)
-
-  drains_through(links, link, link.to)
-}
 
 proof fn drains_on_within(links: [Link], from: Int, via: Int, to: Int, steps: Int) {
   require drains_within(links, from, via, steps), drains_to(links, via, to)
@@ -202,10 +184,6 @@ proof fn drains_to_found(links: [Link], found: [u32], start: Int, at: Int) {
     drains_to_found(links, found, start, j)
     drains_along(links, Link { from: found[j], to: found[at] })
   }
-}
-
-spec fn is_found(found: [u32], manhole: Int) -> Bool {
-  any each in found { each == manhole }
 }
 
 // Neither search misses any of the group, since a route between two of its manholes never leaves

@@ -4,11 +4,10 @@ import error
 import json { Json }
 import server/db { Page, Tx }
 import server/http { Request, SignedIn }
-import server/owned
 import server/verbs { Verbs }
 import ./access
 import ./fields { Code }
-import ./parameters { Only, Paged }
+import ./parameters { Only, Paging }
 import ./stored_survey
 import ./survey { Catchment, Loop, Node, Survey }
 
@@ -26,9 +25,9 @@ pub fn add_routes(edit router: http.Router<Text>) {
 
 fn list_catchments(
   _: SignedIn<Text>,
-  _: Only<Paged>,
+  _: Only<Paging>,
   request: Request,
-  paging: owned.Wanted<500>,
+  paging: Paging,
 ) -> Page<Catchment> {
   claim if succeeds {
     any stored_survey.load(_) returned recorded {

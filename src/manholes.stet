@@ -4,13 +4,12 @@ import json { Json }
 import sql { Row }
 import server/db { Page, Tx }
 import server/http { Created, Patch, SignedIn }
-import server/owned
 import server/verbs { Verbs }
 import ./access { Recorder }
 import ./drainage { Area }
 import ./fields { Code }
 import ./grade { Elevation }
-import ./parameters { Only, Paged }
+import ./parameters { Only, Paging }
 import ./removals
 
 pub fn add_routes(edit router: http.Router<Text>) {
@@ -45,7 +44,7 @@ fn Manhole.check_own_inverts(self, edit tx: Tx) {
 
 pub fn find(edit tx: Tx, code: Code) -> Manhole? { tx.find<Manhole>(access.manholes(), code) }
 
-fn list_manholes(_: SignedIn<Text>, _: Only<Paged>, paging: owned.Wanted<500>) -> Page<Manhole> {
+fn list_manholes(_: SignedIn<Text>, _: Only<Paging>, paging: Paging) -> Page<Manhole> {
   db.page<Manhole>(access.manholes(), "code", paging.page())
 }
 

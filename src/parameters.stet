@@ -3,6 +3,7 @@
 import error
 import url
 import server/http { Request }
+import server/owned
 
 pub trait Names { const names: List<Text> }
 
@@ -24,6 +25,6 @@ pub Only<T: Names> is http.Input {
   }
 }
 
-// A list that only comes a page at a time.
-pub type Paged {}
-pub Paged is Names { names = ["limit", "after"] }
+// Which page of a list is wanted. A page has up to 500 items.
+pub type Paging = owned.Wanted<500>
+pub owned.Wanted<most> is Names { names = ["limit", "after"] }

@@ -7,9 +7,9 @@ import server/http { Created }
 import server/verbs { Verbs }
 import ./access { Analyst }
 import ./fields { Name }
-import ./parameters { Only, Paged }
+import ./parameters { Only, Paging }
 import ./pipes { Graded }
-import ./search { Paging, Search }
+import ./search { Search }
 
 pub fn add_routes(edit router: http.Router<Text>) {
   router.query("GET /searches", list_searches)
@@ -21,14 +21,14 @@ pub fn add_routes(edit router: http.Router<Text>) {
 data NewSearch is Json { name: Name, filter: Text, sort: Text = "" }
 data Saved is Json, Row { id: Int, name: Text, filter: Text, sort: Text }
 
-fn list_searches(analyst: Analyst, edit tx: Tx, _: Only<Paged>, paging: Paging) -> Page<Saved> {
+fn list_searches(analyst: Analyst, edit tx: Tx, _: Only<Paging>, paging: Paging) -> Page<Saved> {
   tx.page<Saved>(access.searches_of(analyst), "name", paging.page())
 }
 
 fn run_search(
   analyst: Analyst,
   edit tx: Tx,
-  _: Only<Paged>,
+  _: Only<Paging>,
   id: Int,
   paging: Paging,
 ) -> Page<Graded> {

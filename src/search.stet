@@ -4,11 +4,10 @@ import sql { Row }
 import server/db { Page, PageRequest, Tx }
 import server/db_query { FieldOf, Query, column }
 import server/http { SignedIn }
-import server/owned
 import server/verbs { Verbs }
 import ./access
 import ./grade { Slope }
-import ./parameters { Only }
+import ./parameters { Only, Paging }
 import ./pipes { Graded, Measured }
 import ./text_match { TextField }
 
@@ -17,8 +16,6 @@ pub fn add_routes(edit router: http.Router<Text>) { router.query("GET /pipes", s
 // A blank filter matches every pipe, and a blank sort orders them by code.
 pub data Search is http.Query { filter: Text = "", sort: Text = "" }
 Search is parameters.Names { names = ["filter", "sort", "limit", "after"] }
-
-pub type Paging = owned.Wanted<500>
 
 fn search_pipes(
   _: SignedIn<Text>,

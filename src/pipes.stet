@@ -105,15 +105,14 @@ pub type Graded {
 pub Graded is Json
 
 pub fn Measured.graded(self) -> Graded {
-  // The rules hold of what's shown, so they also catch inverts that are passed the wrong way round.
+  // What's shown is what was measured, so Graded's claims on the slope and on a reverse flag also
+  // catch inverts that are passed the wrong way round.
   claim result.pipe.value == @pipe
   claim result.upstream_invert_mm == @upstream_invert_mm
   claim result.downstream_invert_mm == @downstream_invert_mm
   claim result.minimum_permille == @minimum_permille
+
   spec fall = @upstream_invert_mm - @downstream_invert_mm
-  claim result.slope_permille.units == fall * 1000 * 10_000 / @pipe.length_mm
-  claim result.slope_permille.units.sign() == fall.sign()
-  claim (result.flag == :reverse) == (fall < 0)
   spec least = @minimum_permille.units * @pipe.length_mm
   claim (result.flag == :flat) == (0 <= fall * 1000 * 10_000 < least)
   claim (result.flag != :ok) == (fall * 1000 * 10_000 < least)

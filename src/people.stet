@@ -111,17 +111,20 @@ fn change_access(supervisor: Staff<Text>, edit tx: Tx, id: Str, change: AccessCh
 fn enable(supervisor: Staff<Text>, edit tx: Tx, id: Str) {
   addresses = access.addresses_for(supervisor)
   email = error.found(tx.one<Text>("select name from {addresses} where id = {id}"))
-  was_invited = is_invited(supervisor, edit tx, email)
+
+  // Only someone who's disabled and has no password is refused an invitation before they're enabled
+  // and allowed one after. The second try alone would also mail someone who was never disabled.
+  was_invitable = try_inviting_and_undo(supervisor, edit tx, email)
   members.enable(edit tx, id, members.as_staff(supervisor), accounts)
-  if not was_invited and is_invited(supervisor, edit tx, email) {
+  if not was_invitable and try_inviting_and_undo(supervisor, edit tx, email) {
     _ = send_invitation(supervisor, edit tx, email)
   }
 }
 
-// Whether a person's status is `invited`. The library can't read an account in a transaction, and
-// an earlier read could be out of date. But it refuses to invite anyone who's active or disabled,
-// so this tries to, and undoes that.
-fn is_invited(supervisor: Staff<Text>, edit tx: Tx, email: Str) -> Bool {
+// Returns whether the library would invite them, which it won't if they're active or disabled. This
+// stands in for reading their status, since the library can't read an account in a transaction, and
+// an earlier read could be out of date.
+fn try_inviting_and_undo(supervisor: Staff<Text>, edit tx: Tx, email: Str) -> Bool {
   tx.savepoint(trial => {
     _ = password_reset.invite(edit trial, email, members.as_staff(supervisor), accounts)
     trial.rollback()
